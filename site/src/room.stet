@@ -1,0 +1,48 @@
+// A room carries a finished visit as its answer, so a room that can't be finished can't be made.
+import random
+import ./card { Card }
+import ./things { Thing }
+import ./visit { Visit }
+
+pub table Place | title: Str {
+  study         | "Study"
+  kitchen       | "Kitchen"
+  nature_room   | "Nature Room"
+  dormitory     | "Dormitory"
+  hall          | "Great Hall"
+  tower         | "Tower"
+}
+
+// What the headmaster would say if he could, before the order is given and afterward.
+pub data Order { answer: Card, plea: Text, thanks: Text }
+
+pub type Room {
+  pub readonly place: Place,
+  pub readonly orders: List<Order>,
+  pub readonly answer: Visit,
+}
+  claim @answer.words == @orders.map(order => order.answer.word)
+  claim @answer.is_finished()
+
+// Stocks a room with the things in its orders' answers and some decoys, jumbled so that the shelves
+// give nothing away. Returns none if the answers can't all be given.
+pub fn Room.stocked(place: Place, orders: [Order], decoys: [Thing]) -> Room? {
+  needed = orders.flat_map(order => order.answer.rebus.terms.map(term => term.thing))
+  var stock = Thing.all.filter(thing => needed.has(thing) or decoys.has(thing))
+  var jumble = random.new(3)
+  jumble.shuffle(edit stock)
+
+  var answer = Visit(stock, orders.map(order => order.answer.word))
+  for order in orders {
+    answer.give(order.answer) catch _ { return none }
+  }
+
+  Room { place, orders, answer }
+}
+
+// The room as it's found, with no orders given.
+pub fn Room.enter(self) -> Visit {
+  claim result.stock == @answer.stock and result.words == @answer.words and result.cards.is_empty()
+
+  Visit(@answer.stock, @answer.words)
+}
