@@ -1,7 +1,55 @@
 @import "stet/look";
 
-/* The build works out the page's colors from this one. `stet doc PAGE-PARTS.look` has the other settings, and the classes. */
-@palette { color: #2a5bd7 }
+@palette { color: #9c2f35; gray: warm }
 
+:root {
+  --font-size: 16px;
+  --font-sans: "Iowan Old Style", "Palatino Linotype", Palatino, Georgia, "DejaVu Serif", serif;
+  --font-heading: var(--font-sans);
+  --font-letters: "Trebuchet MS", "Liberation Sans", Arial, sans-serif;
+  --margin: max(8px, 2vw - 4px, 50vw - 660px);
+
+  --ink: #33261f;
+  --paper: #fffaec;
+  --wood: #a4693b;
+  --floor: #40291c;
+  --slate: #27423a;
+  --chalk: #f4f1e4;
+  --pink-chalk: #ffb3a8;
+  --gold: #f6cf5b;
+  --wine: #7c2229;
+}
+
+body { background: var(--floor); color: var(--ink) }
 svg { stroke-linecap: round; stroke-linejoin: round }
-.picture { width: 92px }
+.picture { display: block; height: auto; overflow: visible }
+
+:is(button, .button).primary { border: 2px solid var(--ink); background: var(--gold); color: var(--ink); font-weight: 700 }
+:is(button, .button).primary:hover { background: #ffe083 }
+
+/* Two rings keep the focus visible on both paper and slate. */
+:is(a, button, input):focus-visible { outline: 2px solid var(--paper); outline-offset: 0; box-shadow: 0 0 0 4px var(--ink) }
+
+.tiles { display: flex; flex-wrap: wrap; justify-content: center; gap: 5px }
+
+.tile {
+  display: grid;
+  place-content: center;
+  width: 1.55em;
+  height: 1.75em;
+  border: 2px solid var(--ink);
+  border-radius: 7px;
+  background: var(--gold);
+  color: var(--ink);
+  font: 700 clamp(17px, 2.4vw, 28px) var(--font-letters);
+  transition: background 0.2s;
+}
+
+.tile.wanted { border: 2px dashed #fff7; background: none; color: var(--chalk) }
+
+@keyframes pop { from { scale: 0.7; opacity: 0 } }
+@keyframes shake { 25% { translate: -5px } 75% { translate: 5px } }
+
+@media (prefers-reduced-motion: reduce) {
+  *, ::before, ::after { animation: none !important; transition: none !important }
+}

@@ -1,10 +1,9 @@
-import ./art/draw { Picture }
-import ./things { Thing }
+import site
+import ./play/screen { RoomScreen }
+import ./school
+
+const config = site.Config { base: "./" }
 
 view Page() {
-  <main class="row">
-    for thing in Thing.all {
-      <figure><Picture thing={thing}/><figcaption>{thing.name}</figcaption></figure>
-    }
-  </main>
+  <div class="light school"><RoomScreen room={school.rooms[0]}/></div>
 }

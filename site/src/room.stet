@@ -46,3 +46,6 @@ pub fn Room.enter(self) -> Visit {
 
   Visit(@answer.stock, @answer.words)
 }
+
+// What the room is called in addresses and in saved progress.
+pub fn Room.id(self) -> Text { @place.name }

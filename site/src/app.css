@@ -1,0 +1,1 @@
+.school { display: flex; flex-direction: column; min-height: 100dvh; color: var(--ink) }

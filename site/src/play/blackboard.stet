@@ -1,0 +1,111 @@
+// The blackboard, where the room's orders are listed and the sum is worked.
+import icons { Icon }
+import widgets/tabs
+import ../art/draw { Picture }
+import ../letters
+import ../wording { capitals, symbol }
+import ./game { game }
+import ./marks
+
+pub view Blackboard(game: game) {
+  live words = game.visit.words
+
+  <section class="blackboard" aria-label="Blackboard" tabindex="-1">
+    <tabs.Tabs
+      id="orders"
+      aria-label="Orders"
+      items={List.filled_by(@words.size, position => position)}
+      selected={game.chosen}
+      on.select={game.choose(value)}
+    >
+      view label(position) {
+        {capitals(@words[position])}
+        if game.visit.is_given(@words[position]) { " ✓" }
+      }
+    </tabs.Tabs>
+    <tabs.Panel id="orders">
+      if game.card is none { <Working game={game}/> } else { <Given game={game}/> }
+    </tabs.Panel>
+  </section>
+}
+
+view Working(game: game) {
+  live is_right = game.line.spells(game.word)
+
+  <div class="sum">
+    <Line game={game}/>
+    <Remainder game={game}/>
+  </div>
+  <footer>
+    <p role="status" class.objection={game.objection is not none}>
+      if game.objection is some(objection) {
+        {objection}
+      } else if @is_right {
+        "That's {capitals(game.word)} to the letter. Rattle the lid!"
+      } else {
+        "Leave just the letters of {capitals(game.word)}, in any arrangement."
+      }
+    </p>
+    <button disabled={game.line.terms.is_empty()} on.click={game.wipe()}>
+      <Icon name={icons.eraser}/>"Wipe"
+    </button>
+    <button class.primary={@is_right} on.click={game.give_order()}>"Rattle the lid"</button>
+  </footer>
+}
+
+view Line(game: game) {
+  live struck_out = marks.struck_out(game.line)
+
+  <ol class="line" aria-label="Your line">
+    for i, term in game.line.terms {
+      <li>
+        if i > 0 { <span class="sign">{symbol(term.sign)}</span> }
+        <button
+          class="plain term"
+          aria-label="Put back {term.thing.name}"
+          on.click={game.take_out(term.thing)}
+        >
+          <Picture thing={term.thing}/>
+          <span class="name">
+            for at, mark in @struck_out[i] key at {
+              <span class.struck={mark.is_marked}>{capitals([mark.letter])}</span>
+            }
+          </span>
+        </button>
+      </li>
+    }
+    if game.line.terms.is_empty() {
+      <li class="prompt">"Pick objects from the shelves with + and −"</li>
+    }
+  </ol>
+}
+
+// The order's letters light up as the line supplies them, and any others are listed as left over.
+view Remainder(game: game) {
+  live spare = letters.missing(game.word, game.line.remainder)
+
+  <div class="remainder">
+    <span class="sign">
+      if game.line.spells(game.word) { "=" } else { "→" }
+    </span>
+    <div>
+      <div class="tiles">
+        for at, mark in marks.found(game.line, game.word) key at {
+          <span class="tile" class.wanted={not mark.is_marked}>{capitals([mark.letter])}</span>
+        }
+      </div>
+      if not @spare.is_empty() {
+        <p class="spare">"left over: " <b>{capitals(@spare)}</b></p>
+      }
+    </div>
+  </div>
+}
+
+view Given(game: game) {
+  <footer>
+    <button on.click={game.withdraw(game.chosen)}><Icon name={icons.undo_2}/>"Take it back"</button>
+    if not game.visit.is_finished() {
+      <button class="primary" on.click={game.move_on()}>"Next order"</button>
+    }
+  </footer>
+}

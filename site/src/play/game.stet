@@ -1,0 +1,91 @@
+// What the player is doing in one room: the order that they're working on, and their line.
+import ../card { Card }
+import ../progress
+import ../rebus { Rebus, Term }
+import ../room { Room }
+import ../things { Thing }
+import ../wording
+
+// The position of the first order that's still to be given.
+fn next_order(room: Room) -> Size? {
+  visit = progress.visit_to(room)
+  visit.words.find_where(word => not visit.is_given(word))
+}
+
+pub helper game(room: Room) {
+  pub var chosen: Size = next_order(room) else (room.orders.size - 1)
+  pub var line = Rebus()
+
+  // Why the latest move was refused, until the next one.
+  pub var objection: Text? = none
+
+  pub live visit = progress.visit_to(room)
+  pub live order = room.orders[@chosen]
+  pub live word = @order.answer.word
+
+  // The card for the chosen order, once that's been given.
+  pub live card = @visit.card_for(@word)
+
+  // Another tab may give the chosen order, or use a thing that's in this tab's line.
+  task drop_stale_line {
+    restart on @visit
+
+    if @card is not none or @line.terms.any(term => not @visit.has(term.thing)) { wipe() }
+  }
+
+  pub fn wipe() {
+    @line = Rebus()
+    @objection = none
+  }
+
+  // The line is kept, since it may suit the other order better.
+  pub fn choose(position: Size) {
+    @chosen = position
+    @objection = none
+  }
+
+  pub fn move_on() {
+    if next_order(room) is some(position) { choose(position) }
+  }
+
+  // Puts a thing at the end of the line, or takes it out if it's there with this sign already.
+  pub fn toggle(term: Term) {
+    if @line.terms.has(term) { return take_out(term.thing) }
+    if @card is not none { move_on() }
+
+    @objection = none
+    others = @line.terms.filter(other => other.thing != term.thing)
+    @line = Rebus.from_terms(others + [term]) catch refusal {
+      @objection = wording.explain(refusal)
+      return
+    }
+  }
+
+  pub fn take_out(thing: Thing) {
+    @objection = none
+    @line.remove(thing) catch refusal {
+      @objection = "The {wording.capitals(thing.name)} has to stay. {wording.explain(refusal)}"
+    }
+  }
+
+  // Gives whichever of the waiting orders the line spells, even if it isn't the chosen one.
+  pub fn give_order() {
+    solved = @visit.words_left().filter_map(word => Card.solved(@line, word)).first() else {
+      @objection = wording.difference(@line.remainder, @word)
+      return
+    }
+
+    wipe()
+    progress.give(room, solved) catch _ {
+      @objection = "Matron has been here already, in another tab."
+      return
+    }
+
+    choose(@visit.words.find(solved.word) else panic("the word is one of the room's"))
+  }
+
+  pub fn withdraw(position: Size) {
+    progress.withdraw(room, @visit.words[position])
+    choose(position)
+  }
+}

@@ -1,0 +1,75 @@
+import test_tabs { css, open_tab, wait }
+import ../steps { give, line, line_up, on_shelves, orders, status }
+
+with test_tabs
+
+test "the blackboard shows what's struck out, found and left over" {
+  tab = open_tab("/")
+  line_up(tab, "+boat +apple -bat")
+  expect line(tab) == "BOAT+APPLE−BAT"
+  expect tab.texts(css(".name span:not(.struck)")).join("") == "OAPPLE"
+  expect tab.texts(css(".tile.wanted")) == ["N"]
+  expect tab.texts(css(".spare b")) == ["APL"]
+
+  tab.click("Rattle the lid")
+  expect status(tab) == "That isn't OPEN yet. It needs N. It has A, P and L left over."
+  expect orders(tab) == "OPEN, HELP, READ"
+  tab.click("Wipe")
+  expect line(tab) == "" and tab.count(css(".tile.wanted")) == 4
+}
+
+test "a subtraction that's short of a letter is refused, however it's tried" {
+  tab = open_tab("/")
+  line_up(tab, "+boat -book")
+  expect status(tab) == "To subtract BOOK, you'd be short of O and K." and line(tab) == "BOAT"
+
+  tab.click("Subtract bat")
+  tab.click("Put back boat")
+  expect status(tab) == "The BOAT has to stay. To subtract BAT, you'd be short of B, A and T."
+  tab.click("Subtract boat")
+  expect line(tab) == "BOAT−BAT"
+}
+
+test "pressing a thing again puts it back, or changes its sign" {
+  tab = open_tab("/")
+  line_up(tab, "+bat +boat +pen +pen")
+  expect line(tab) == "BAT+BOAT"
+  tab.click("Subtract bat")
+  expect line(tab) == "BOAT−BAT"
+}
+
+test "an order's things stay away after a reload, until it's taken back" {
+  tab = open_tab("/")
+  give(tab, "+boat -bat +pen")
+  tab.reload()
+  expect orders(tab) == "OPEN ✓, HELP, READ"
+  expect on_shelves(tab) == "APPLE APRON BOOK CANDLE CANE HORN LADDER"
+
+  tab.click("OPEN ✓")
+  tab.click("Take it back")
+  expect orders(tab) == "OPEN, HELP, READ"
+  expect on_shelves(tab) == "APPLE APRON BAT BOAT BOOK CANDLE CANE HORN LADDER PEN"
+}
+
+test "a line that spells another order gives that one, and the next thing starts a new line" {
+  tab = open_tab("/")
+  give(tab, "+apple +horn -apron")
+  expect orders(tab) == "OPEN, HELP ✓, READ"
+  tab.click("Add pen")
+  expect line(tab) == "PEN" and tab.texts(css(".tile.wanted")) == ["O"]
+}
+
+test "a line is wiped if another tab uses its things, and is otherwise kept" {
+  (first, second, third) = (open_tab("/"), open_tab("/"), open_tab("/"))
+  second.click("READ")
+  line_up(second, "+ladder +pen")
+  third.click("READ")
+  line_up(third, "+ladder +cane")
+
+  give(first, "+boat -bat +pen")
+  wait(1s)
+  expect line(second) == "" and line(third) == "LADDER+CANE"
+  give(third, "-candle")
+  wait(1s)
+  expect orders(first) == "OPEN ✓, HELP, READ ✓"
+}

@@ -1,0 +1,41 @@
+// The cards that have been made, which the browser keeps. They're replayed through the rules as
+// they're read, so neither another tab nor a save that's edited by hand can use a thing twice.
+import json { Json }
+import storage
+import ./card { Card }
+import ./room { Room }
+import ./visit { Visit }
+
+// The written cards of each room, by its id.
+data Saved { cards: Map<Text, List<Text>> = Map() }
+Saved is Json
+
+live saved = storage.slot("teapot-rebus", Saved {})
+
+fn Saved.visit_to(self, room: Room) -> Visit {
+  var visit = room.enter()
+  if @cards.get(room.id()) is some(written) { visit.replay(written) }
+  visit
+}
+
+fn Saved.record(edit self, room: Room, visit: Visit) {
+  @cards[room.id()] = visit.cards.map(Card.written)
+}
+
+pub fn visit_to(room: Room) -> Visit { @saved.value.visit_to(room) }
+
+pub fn give(room: Room, card: Card) {
+  @saved.change(saved => {
+    var visit = saved.visit_to(room)
+    visit.give(card)
+    saved.record(room, visit)
+  })
+}
+
+pub fn withdraw(room: Room, word: Str) {
+  @saved.change(saved => {
+    var visit = saved.visit_to(room)
+    visit.withdraw(word)
+    saved.record(room, visit)
+  })
+}

@@ -1,0 +1,26 @@
+// Steps and questions that the page tests share.
+import test_tabs { BrowserTab, css }
+
+// Presses the buttons for a sum such as "+boat -bat +pen".
+pub fn line_up(tab: BrowserTab, sum: Str) {
+  for term in sum.words() {
+    verb = if term.starts_with("+") { "Add" } else { "Subtract" }
+    tab.click("{verb} {term[1..]}")
+  }
+}
+
+pub fn give(tab: BrowserTab, sum: Str) {
+  line_up(tab, sum)
+  tab.click("Rattle the lid")
+}
+
+// The line on the blackboard, such as "BOAT−BAT+PEN".
+pub fn line(tab: BrowserTab) -> Text {
+  tab.texts(css(".line li:not(.prompt)")).join("").replace(" ", "")
+}
+
+pub fn status(tab: BrowserTab) -> Text { tab.texts(css("main p[role=status]")).join("") }
+
+pub fn on_shelves(tab: BrowserTab) -> Text { tab.texts(css(".shelf .tag")).sorted().join(" ") }
+
+pub fn orders(tab: BrowserTab) -> Text { tab.texts(css("[role=tab]")).join(", ") }
