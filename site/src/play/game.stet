@@ -6,6 +6,9 @@ import ../room { Room }
 import ../things { Thing }
 import ../wording
 
+// This matches the animation in matron.css.
+const time_to_cross_room = 3.6s
+
 // The position of the first order that's still to be given.
 fn next_order(room: Room) -> Size? {
   visit = progress.visit_to(room)
@@ -19,6 +22,13 @@ pub helper game(room: Room) {
   // Why the latest move was refused, until the next one.
   pub var objection: Text? = none
 
+  // How many times the headmaster has rattled his lid.
+  pub var rattles = 0
+
+  // What Matron is carrying, while she's in the room.
+  pub var tray: List<Thing>? = none
+
+  pub live place = room.place
   pub live visit = progress.visit_to(room)
   pub live order = room.orders[@chosen]
   pub live word = @order.answer.word
@@ -53,6 +63,7 @@ pub helper game(room: Room) {
     if @line.terms.has(term) { return take_out(term.thing) }
     if @card is not none { move_on() }
 
+    @rattles += 1
     @objection = none
     others = @line.terms.filter(other => other.thing != term.thing)
     @line = Rebus.from_terms(others + [term]) catch refusal {
@@ -70,6 +81,7 @@ pub helper game(room: Room) {
 
   // Gives whichever of the waiting orders the line spells, even if it isn't the chosen one.
   pub fn give_order() {
+    @rattles += 1
     solved = @visit.words_left().filter_map(word => Card.solved(@line, word)).first() else {
       @objection = wording.difference(@line.remainder, @word)
       return
@@ -82,10 +94,20 @@ pub helper game(room: Room) {
     }
 
     choose(@visit.words.find(solved.word) else panic("the word is one of the room's"))
+    send_for_matron(solved.rebus.terms.map(term => term.thing))
+  }
+
+  action send_for_matron(used: List<Thing>) {
+    restart if running
+
+    @tray = used
+    await sleep(time_to_cross_room)
+    @tray = none
   }
 
   pub fn withdraw(position: Size) {
     progress.withdraw(room, @visit.words[position])
+    @tray = none
     choose(position)
   }
 }

@@ -73,3 +73,18 @@ test "a line is wiped if another tab uses its things, and is otherwise kept" {
   wait(1s)
   expect orders(first) == "OPEN ✓, HELP, READ ✓"
 }
+
+test "the headmaster follows the sum, and Matron carries off what it used" {
+  tab = open_tab("/")
+  face = css(".headmaster svg")
+  tab.click("Subtract bat")
+  expect tab.attribute(face, "aria-label") == "A cross teapot in a mortarboard"
+  expect tab.has_text(css(".thought"), "Somebody get that door.")
+
+  give(tab, "+boat -bat +pen")
+  expect tab.attribute(face, "aria-label") == "A pleased teapot in a mortarboard"
+  expect tab.has_text(css(".thought"), "Ah, Matron.")
+  expect tab.attribute(css(".matron"), "aria-label") == "Matron carries away: boat, bat, pen"
+  wait(4s)
+  expect tab.count(css(".matron")) == 0
+}

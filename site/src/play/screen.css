@@ -9,7 +9,7 @@
   padding: 14px var(--margin);
   overflow: hidden;
   background:
-    linear-gradient(to top, #5b3822 22%, var(--ink) 0 calc(22% + 3px), transparent 0),
+    linear-gradient(to top, #5b3822 88px, var(--ink) 0 91px, transparent 0),
     repeating-linear-gradient(90deg, #fff2 0 26px, transparent 0 30px, #fff2 0 32px, transparent 0 64px),
     var(--wall);
 }

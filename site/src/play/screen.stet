@@ -2,6 +2,8 @@
 import ../room { Room }
 import ./blackboard { Blackboard }
 import ./game { game }
+import ./headmaster { Headmaster }
+import ./matron { Matron }
 import ./shelves { Shelves }
 
 pub view RoomScreen(room: Room) {
@@ -9,7 +11,9 @@ pub view RoomScreen(room: Room) {
 
   <main class="room">
     <div class="stage" data-place={room.place.name}>
+      <Headmaster game={@play}/>
       <Shelves game={@play}/>
+      if @play.tray is some(tray) { <Matron key={tray} tray={tray}/> }
     </div>
     <div class="easel"><Blackboard game={@play}/></div>
   </main>

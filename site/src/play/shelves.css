@@ -2,7 +2,6 @@
   --plank: 34px;
   --knob: 28px;
   --picture: clamp(52px, 20dvh - 84px, 104px);
-  grid-column: -2;
   align-self: center;
   border: 3px solid var(--ink);
   border-radius: 14px 14px 4px 4px;

@@ -1,0 +1,52 @@
+.headmaster { display: flex; flex-direction: column; justify-content: end; gap: 8px; margin-bottom: -14px }
+svg { width: 100%; max-height: max(230px, 100dvh - 440px); overflow: visible }
+
+.thought {
+  position: relative;
+  margin: 0;
+  padding: 14px 24px;
+  border: 3px solid var(--ink);
+  border-radius: 36px;
+  background: var(--paper);
+  font-size: clamp(15px, 1.35vw, 20px);
+  font-style: italic;
+  line-height: 1.35;
+  text-align: center;
+  text-wrap: balance;
+  animation: pop 0.25s;
+}
+
+/* He can't speak, so two small bubbles make this a thought. */
+.thought::before, .thought::after {
+  content: "";
+  position: absolute;
+  border: inherit;
+  border-radius: 50%;
+  background: inherit;
+}
+
+.thought::before { top: calc(100% + 8px); right: 16%; width: 28px; height: 22px }
+.thought::after { top: calc(100% + 36px); right: 22%; width: 17px; height: 14px }
+
+.lid { transform-origin: 140px 86px; animation: rattle 0.5s }
+.steam { animation: rise 3s infinite }
+
+@keyframes rattle {
+  15%, 55% { translate: 0 -12px; rotate: 8deg }
+  35%, 75% { translate: 0 -5px; rotate: -6deg }
+}
+
+@keyframes rise {
+  from { translate: 0 8px; opacity: 0 }
+  40% { opacity: 0.9 }
+  to { translate: 0 -18px; opacity: 0 }
+}
+
+@media (max-width: 760px) {
+  .headmaster { flex-direction: row-reverse; align-items: center; margin-bottom: -3px }
+  .headmaster > div { flex: 1 }
+  svg { align-self: end; width: 38%; overflow: hidden }
+  .thought { margin-bottom: 8px; padding: 8px 10px; border-width: 2px; border-radius: 20px; font-size: 13px }
+  .thought::before { top: 24%; right: calc(100% + 5px); width: 13px; height: 12px }
+  .thought::after { top: 30%; right: calc(100% + 21px); width: 9px; height: 8px }
+}

@@ -1,0 +1,31 @@
+// The headmaster on his desk, and what he's thinking.
+import ../art/draw { Paths }
+import ../art/people { Mood }
+import ../art/scenery { scenery }
+import ./game { game }
+
+pub view Headmaster(game: game) {
+  live thought = if game.card is none { game.order.plea } else { game.order.thanks }
+  live mood: Mood = if game.objection is not none {
+    :cross
+  } else if game.card is not none or game.line.spells(game.word) {
+    :pleased
+  } else {
+    :stern
+  }
+
+  <section class="headmaster" aria-label="The headmaster">
+    <div aria-live="polite"><p class="thought" key={@thought}>{@thought}</p></div>
+    <svg viewBox="0 0 480 340" role="img" aria-label="A {@mood.name} teapot in a mortarboard">
+      <Paths drawing={scenery(game.place)}/>
+      <g transform="translate(152 50)"><Teapot mood={@mood} rattles={game.rattles}/></g>
+    </svg>
+  </section>
+}
+
+// His lid rattles whenever `rattles` changes, since a new key starts its animation again.
+pub view Teapot(mood: Mood, rattles: Int) {
+  <g class="steam"><Paths drawing={people.steam}/></g>
+  <Paths drawing={people.teapot + people.spectacles + people.expression(mood) + people.moustache}/>
+  <g class="lid" key={rattles}><Paths drawing={people.lid + people.mortarboard}/></g>
+}
