@@ -30,6 +30,23 @@ svg { stroke-linecap: round; stroke-linejoin: round }
 /* Two rings keep the focus visible on both paper and slate. */
 :is(a, button, input):focus-visible { outline: 2px solid var(--paper); outline-offset: 0; box-shadow: 0 0 0 4px var(--ink) }
 
+/* Every screen but a room is a sheet of paper. */
+.sheet {
+  display: flex;
+  flex: 1;
+  flex-direction: column;
+  align-items: center;
+  gap: 16px;
+  padding: 28px max(14px, var(--margin));
+  background: #f1e0ba;
+  text-align: center;
+}
+
+.sheet > * { margin: 0 }
+.sheet > h2 { color: var(--wine); font-size: clamp(22px, 3vw, 32px) }
+.sheet > p { max-width: 40rem; text-wrap: balance }
+.sheet .row { justify-content: center }
+
 .tiles { display: flex; flex-wrap: wrap; justify-content: center; gap: 5px }
 
 .tile {

@@ -4,6 +4,7 @@ import json { Json }
 import storage
 import ./card { Card }
 import ./room { Room }
+import ./school
 import ./visit { Visit }
 
 // The written cards of each room, by its id.
@@ -23,6 +24,11 @@ fn Saved.record(edit self, room: Room, visit: Visit) {
 }
 
 pub fn visit_to(room: Room) -> Visit { @saved.value.visit_to(room) }
+
+// The address of the story's first unfinished room, or else of its ending.
+pub fn next_stop() -> Text {
+  school.rooms.first_where(room => not visit_to(room).is_finished())?.id() else "ending"
+}
 
 pub fn give(room: Room, card: Card) {
   @saved.change(saved => {

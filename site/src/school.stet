@@ -5,6 +5,8 @@ import ./things { Thing }
 
 pub const rooms: List<Room> = [study(), kitchen(), nature_room(), dormitory(), hall(), tower()]
 
+pub fn room_at(address: Str) -> Room? { rooms.first_where(room => room.id() == address) }
+
 fn order(answer: Str, plea: Str, thanks: Str) -> Order {
   Order { answer: Card.read(answer) else panic("this answer's sum is wrong"), plea, thanks }
 }

@@ -9,23 +9,25 @@ pub const teapot: Drawing = solid(:white, "M36 212h208q-14 16-50 16H86q-36 0-50-
   + solid(:white, "M100 86C40 106 36 190 96 214h88c60-24 56-108-4-128z")
   + patch(:sky, "M62 172q10 28 35 40h86q40-20 39-66-12 54-82 54-52 0-78-28z")
   + line("M88 101q9 10 18-1 9 11 17 1 9 11 17 0 9 11 17 0 9 10 18-1 8 11 17 1", color: :blue)
-  + solid(:wine, "M140 204l-24-10v22zM140 204l24-10v22z")
-  + solid(:red, circle(140, 204, 6))
+  + bow_tie
 
-pub const lid: Drawing = solid(:white, "M100 84q4-26 40-26t40 26z") + rod(:blue, 5, "M96 85h88")
+const bow_tie: Drawing =
+  solid(:wine, "M140 204l-24-10v22zM140 204l24-10v22z") + solid(:red, circle(140, 204, 6))
 
-pub const mortarboard: Drawing = solid(:slate, "M114 42v20q26 9 52 0V42z")
+pub const lid: Drawing = solid(:white, "M100 84q4-26 40-26t40 26z")
+  + rod(:blue, 5, "M96 85h88")
+  + solid(:slate, "M114 42v20q26 9 52 0V42z")
   + solid(:slate, "M140 20l64 17-64 17-64-17z")
   + line("M140 36l-48 6v18", color: :gold, width: 3)
   + solid(:gold, "M92 57l6 18H86z")
 
-pub const spectacles: Drawing = dot(90, 162, radius: 12, color: :pink)
+const spectacles: Drawing = dot(90, 162, radius: 12, color: :pink)
   + dot(192, 162, radius: 12, color: :pink)
   + line("M97 134l-22-8M185 134l21-8M134 134q7-6 14 0", width: 3)
   + rod(:gold, 1.5, circle(116, 137, 18))
   + rod(:gold, 1.5, circle(166, 137, 18))
 
-pub const moustache: Drawing = solid(:silver, "M141 162c-20-10-28 16-46 6 6 22 36 20 46 5z")
+const moustache: Drawing = solid(:silver, "M141 162c-20-10-28 16-46 6 6 22 36 20 46 5z")
   + solid(:silver, "M141 162c20-10 28 16 46 6-6 22-36 20-46 5z")
   + solid(:pink, oval(141, 157, 9, 8))
 
@@ -34,7 +36,9 @@ pub const steam: Drawing =
 
 pub type Mood = stern | cross | pleased
 
-pub fn expression(mood: Mood) -> Drawing {
+pub fn face(mood: Mood) -> Drawing { spectacles + expression(mood) + moustache }
+
+fn expression(mood: Mood) -> Drawing {
   match mood {
     :stern => dot(122, 137, radius: 5)
       + dot(172, 137, radius: 5)
@@ -48,6 +52,26 @@ pub fn expression(mood: Mood) -> Drawing {
       + rod(:silver, 3, "M102 113q12-8 25-3M155 110q13-5 25 3")
       + solid(:wine, "M128 178h26q-2 14-13 14t-13-14z")
   }
+}
+
+// He's taller than the teapot, and reaches down to 335.
+pub fn restored_headmaster() -> Drawing {
+  dot(150, 180, radius: 140, color: :yellow)
+    + rod(:gray, 14, "M120 300v24h-16M160 300v24h16")
+    + rod(:slate, 18, "M104 214C26 214 30 272 84 274M180 222c60 22 56-30 74-40")
+    + solid(:tan, oval(266, 176, 17, 11))
+    + solid(:slate, "M104 196q-30 40-22 112h116q8-72-22-112z")
+    + solid(:white, "M122 196h36l6 112h-48z")
+    + line("M140 236h0M140 260h0M140 284h0", color: :blue, width: 8)
+    + solid(:tan, circle(88, 274, 12))
+    + solid(:tan, circle(74, 142, 11) + circle(207, 142, 11))
+    + solid(:tan, oval(141, 138, 66, 62))
+    + solid(:silver, circle(82, 108, 14) + circle(199, 108, 14))
+    + solid(:slate, "M102 62v26q39-12 78 0V62z")
+    + solid(:slate, "M141 36l78 20-78 20-78-20z")
+    + line("M141 55l-64 5v24", color: :gold, width: 4)
+    + bow_tie
+    + face(:pleased)
 }
 
 // Matron faces left, in a space that's 400 wide and 380 high. Her tray is at a height of 170.

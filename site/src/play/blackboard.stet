@@ -104,7 +104,11 @@ view Remainder(game: game) {
 view Given(game: game) {
   <footer>
     <button on.click={game.withdraw(game.chosen)}><Icon name={icons.undo_2}/>"Take it back"</button>
-    if not game.visit.is_finished() {
+    if game.visit.is_finished() {
+      <a class="button primary" href="#{game.next_stop}">
+        "Onward"<Icon name={icons.arrow_right}/>
+      </a>
+    } else {
       <button class="primary" on.click={game.move_on()}>"Next order"</button>
     }
   </footer>

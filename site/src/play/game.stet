@@ -33,6 +33,9 @@ pub helper game(room: Room) {
   pub live order = room.orders[@chosen]
   pub live word = @order.answer.word
 
+  // Where to go once this room is finished.
+  pub live next_stop = progress.next_stop()
+
   // The card for the chosen order, once that's been given.
   pub live card = @visit.card_for(@word)
 

@@ -26,6 +26,6 @@ pub view Headmaster(game: game) {
 // His lid rattles whenever `rattles` changes, since a new key starts its animation again.
 pub view Teapot(mood: Mood, rattles: Int) {
   <g class="steam"><Paths drawing={people.steam}/></g>
-  <Paths drawing={people.teapot + people.spectacles + people.expression(mood) + people.moustache}/>
-  <g class="lid" key={rattles}><Paths drawing={people.lid + people.mortarboard}/></g>
+  <Paths drawing={people.teapot + people.face(mood)}/>
+  <g class="lid" key={rattles}><Paths drawing={people.lid}/></g>
 }

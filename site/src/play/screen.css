@@ -2,6 +2,7 @@
 
 .stage {
   --wall: #7fa58c;
+  --pattern: repeating-linear-gradient(90deg, #fff2 0 26px, transparent 0 30px, #fff2 0 32px, transparent 0 64px);
   position: relative;
   display: grid;
   grid-template-columns: minmax(0, 4fr) minmax(0, 6fr);
@@ -10,8 +11,30 @@
   overflow: hidden;
   background:
     linear-gradient(to top, #5b3822 88px, var(--ink) 0 91px, transparent 0),
-    repeating-linear-gradient(90deg, #fff2 0 26px, transparent 0 30px, #fff2 0 32px, transparent 0 64px),
+    var(--pattern),
     var(--wall);
+}
+
+[data-place="kitchen"] {
+  --wall: #cfe3e4;
+  --pattern: conic-gradient(from 90deg at 3px 3px, transparent 25%, #fff 0) 0 0 / 52px 52px;
+}
+
+[data-place="nature_room"] {
+  --wall: #c9cf8b;
+  --pattern: radial-gradient(#559a5544 5px, transparent 6px) 0 0 / 38px 38px;
+}
+
+[data-place="dormitory"] { --wall: #6479a8 }
+
+[data-place="hall"] {
+  --wall: #dcae5f;
+  --pattern: repeating-conic-gradient(from 45deg, #fff2 0 25%, transparent 0 50%) 0 0 / 64px 64px;
+}
+
+[data-place="tower"] {
+  --wall: #5c5177;
+  --pattern: conic-gradient(from 90deg at 3px 3px, transparent 25%, #0002 0) 0 0 / 96px 48px;
 }
 
 .easel { padding: 10px var(--margin) 12px; border-top: 3px solid var(--ink); background: var(--floor) }

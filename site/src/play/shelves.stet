@@ -32,6 +32,7 @@ view Ornament(game: game, thing: Thing) {
       class="plain add"
       aria-label="Add {thing.name}"
       aria-pressed={game.line.terms.has(@added)}
+      disabled={game.visit.is_finished()}
       on.click={game.toggle(@added)}
     >
       <Picture thing={thing}/>
@@ -42,6 +43,7 @@ view Ornament(game: game, thing: Thing) {
       class="plain subtract"
       aria-label="Subtract {thing.name}"
       aria-pressed={game.line.terms.has(@subtracted)}
+      disabled={game.visit.is_finished()}
       on.click={game.toggle(@subtracted)}
     >
       <span class="knob">{symbol(:minus)}</span>

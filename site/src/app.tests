@@ -1,0 +1,71 @@
+import test_tabs { css, open_tab }
+import ./steps { give, line, on_shelves, orders }
+
+with test_tabs
+
+// Each room's answers, and the things that they leave on its shelves.
+const walkthrough: List<(List<Text>, Text)> = [
+  (["+boat -bat +pen", "+apple +horn -apron", "+cane +ladder -candle"], "BOOK"),
+  (["+brush +cat -hat", "+ham +plate -lamp", "+pin +star -pan", "+broom +cup -comb"], "MOP"),
+  (
+    [
+      "+moth +planet -mop -net",
+      "+crab +oven +rose -acorn",
+      "+nest +skate -snake",
+      "+nail +tree -tie",
+    ],
+    "SNAIL",
+  ),
+  (
+    ["+ball +pen -bell", "+pie +star -tap", "+cone +scarf +skate -cake -rat", "+map +torch -pot"],
+    "COAT",
+  ),
+  (
+    [
+      "+rat +ship -harp",
+      "+candle +ring +sword -crown -ladder",
+      "+apple +car -pear",
+      "+cone +heart -hat",
+    ],
+    "CAP",
+  ),
+  (
+    ["+acorn +key +star -ant -cake", "+rope +saw +sled -sword", "+ham +nail +sun -snail"],
+    "BONE RAT",
+  ),
+]
+
+test "the whole story can be played to its ending" {
+  set_time_limit(120s)
+  tab = open_tab("/")
+  for (answers, left_over) in walkthrough {
+    for answer in answers { give(tab, answer) }
+    expect on_shelves(tab) == left_over
+    tab.click("Onward")
+  }
+
+  expect tab.is_visible("Himself again, very nearly")
+}
+
+test "each room has its own line and progress, and the page opens at the first unfinished one" {
+  tab = open_tab("/")
+  tab.click("Add boat")
+  tab.click("Kitchen, 0 of 4 orders given")
+  expect line(tab) == ""
+  give(tab, "+pin +star -pan")
+  expect tab.count(css(".dots .given")) == 1
+
+  tab.back()
+  for answer in walkthrough[0].0 { give(tab, answer) }
+  expect orders(tab) == "OPEN ✓, HELP ✓, READ ✓"
+  expect tab.is_disabled("Add book") and tab.is_disabled("Subtract book")
+  tab.reload()
+  expect orders(tab) == "SCRUB, HEAT, STIR ✓, POUR"
+  expect tab.is_visible("Study, 3 of 3 orders given")
+}
+
+test "the ending can't be reached early, and a wrong address leads back" {
+  tab = open_tab(each("/#ending", "/#staff_room"))
+  tab.click("Back to the headmaster")
+  expect orders(tab) == "OPEN, HELP, READ"
+}

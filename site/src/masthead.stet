@@ -1,0 +1,30 @@
+// The title, and a link to each room with a dot for each of its orders.
+import ./progress
+import ./room { Room }
+import ./school
+
+pub view Masthead(address: Str) {
+  <header>
+    <h1><small>"The Headmaster's "</small>"Teapot Rebus"</h1>
+    <nav aria-label="Rooms">
+      for room in school.rooms key room.id() {
+        <RoomLink room={room} is_current={room.id() == address}/>
+      }
+    </nav>
+  </header>
+}
+
+view RoomLink(room: Room, is_current: Bool) {
+  live given = progress.visit_to(room).cards.size
+
+  <a
+    href="#{room.id()}"
+    aria-label="{room.place.title}, {@given} of {room.orders.size} orders given"
+    aria-current={if is_current { "page" }}
+  >
+    {room.place.title}
+    <span class="dots">
+      for position in 0..room.orders.size { <i class.given={position < @given}></i> }
+    </span>
+  </a>
+}
