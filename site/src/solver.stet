@@ -35,6 +35,17 @@ pub fn finish(visit: Visit) -> Visit? {
   none
 }
 
+// The first order whose card left the room impossible to finish, if any did.
+pub fn wrong_turn(visit: Visit) -> Text? {
+  var retraced = Visit(visit.stock, visit.words)
+  for card in visit.cards {
+    retraced.give(card) catch _ { panic("these cards were given together before") }
+    if finish(retraced) is none { return card.word }
+  }
+
+  none
+}
+
 // The sets of options that meet the needs exactly.
 fn balance(needs: Needs, take options: List<Term>, longest: Int) -> List<List<Term>> {
   letter = hardest_letter(needs, options) else return [[]]

@@ -33,6 +33,8 @@
 .spare { max-width: 18rem; margin: 6px 0 0; color: var(--pink-chalk); text-align: center; overflow-wrap: anywhere }
 .spare b { font: 700 18px var(--font-letters); letter-spacing: 0.15em }
 
+.dead-end p { max-width: 38rem; margin: 0; color: var(--pink-chalk); font-size: 1.15em; text-align: center }
+
 footer { display: flex; flex-wrap: wrap; align-items: center; justify-content: end; gap: 8px }
 footer p { flex: 1 1 18rem; margin: 0 }
 footer :is(button, a):not(.primary) { border: 1px solid #fff7; background: none; color: var(--chalk) }
@@ -43,14 +45,14 @@ footer :is(button, a):not(.primary):hover { background: #fff2 }
   .blackboard { padding: 0 8px 8px; border-width: 4px; font-size: 14px }
   .blackboard :global([role="tab"]) { font-size: 13px; letter-spacing: 0 }
   .sum, .line, .line li { gap: 4px }
-  .sum { min-height: 112px }
+  .sum { min-height: 132px }
   .line .prompt { padding: 14px }
   .sign { font-size: 18px }
   .term :global(.picture) { width: 42px; padding: 2px }
   .name, .spare b { font-size: 13px }
   .name span { padding: 0 }
   .remainder { width: 100% }
-  .remainder > div { display: flex; flex-wrap: wrap; gap: 0 8px }
+  .spare { margin: 0 }
   footer { justify-content: center; text-align: center; gap: 6px }
   footer p { flex-basis: 100% }
 }

@@ -8,23 +8,27 @@ import ./game { game }
 import ./marks
 
 pub view Blackboard(game: game) {
-  live words = game.visit.words
-
   <section class="blackboard" aria-label="Blackboard" tabindex="-1">
     <tabs.Tabs
       id="orders"
       aria-label="Orders"
-      items={List.filled_by(@words.size, position => position)}
-      selected={game.chosen}
+      items={game.visit.words}
+      selected={game.word}
       on.select={game.choose(value)}
     >
-      view label(position) {
-        {capitals(@words[position])}
-        if game.visit.is_given(@words[position]) { " ✓" }
+      view label(word) {
+        {capitals(word)}
+        if game.visit.is_given(word) { " ✓" }
       }
     </tabs.Tabs>
     <tabs.Panel id="orders">
-      if game.card is none { <Working game={game}/> } else { <Given game={game}/> }
+      if game.wrong_turn is some(word) {
+        <DeadEnd game={game} word={word}/>
+      } else if game.card is none {
+        <Working game={game}/>
+      } else {
+        <Given game={game}/>
+      }
     </tabs.Panel>
   </section>
 }
@@ -38,19 +42,31 @@ view Working(game: game) {
   </div>
   <footer>
     <p role="status" class.objection={game.objection is not none}>
-      if game.objection is some(objection) {
-        {objection}
-      } else if @is_right {
-        "That's {capitals(game.word)} to the letter. Rattle the lid!"
-      } else {
-        "Leave just the letters of {capitals(game.word)}, in any arrangement."
-      }
+      {game.objection else advice(game)}
     </p>
+    <button disabled={game.hinted == game.plan} on.click={game.take_hint()}>
+      <Icon name={icons.lightbulb}/>"Hint"
+    </button>
     <button disabled={game.line.terms.is_empty()} on.click={game.wipe()}>
       <Icon name={icons.eraser}/>"Wipe"
     </button>
     <button class.primary={@is_right} on.click={game.give_order()}>"Rattle the lid"</button>
   </footer>
+}
+
+fn advice(game: game) -> Text {
+  order = capitals(game.word)
+  if game.line.spells(game.word) { return "That's {order} to the letter. Rattle the lid!" }
+  if not game.hinted.is_empty() {
+    terms = game.hinted.map(term => "{symbol(term.sign)} {capitals(term.thing.name)}")
+    return "He rattles at {terms.size} of {game.plan.size} objects: {terms.join(" ")}"
+  }
+
+  if game.place == :study and game.word == "open" {
+    return "To spell OPEN, add the BOAT, subtract the BAT, and add the PEN."
+  }
+
+  "Leave just the letters of {order}, in any arrangement. {game.plan.size} objects will do it."
 }
 
 view Line(game: game) {
@@ -101,9 +117,22 @@ view Remainder(game: game) {
   </div>
 }
 
+view DeadEnd(game: game, word: Str) {
+  <div class="sum dead-end">
+    <p role="alert">
+      "Your sum for {capitals(word)} was right, but Matron has carried off something that another order needs. There's another way to spell it."
+    </p>
+  </div>
+  <footer>
+    <button class="primary" on.click={game.withdraw(word)}>
+      <Icon name={icons.undo_2}/>"Take back {capitals(word)}"
+    </button>
+  </footer>
+}
+
 view Given(game: game) {
   <footer>
-    <button on.click={game.withdraw(game.chosen)}><Icon name={icons.undo_2}/>"Take it back"</button>
+    <button on.click={game.withdraw(game.word)}><Icon name={icons.undo_2}/>"Take it back"</button>
     if game.visit.is_finished() {
       <a class="button primary" href="#{game.next_stop}">
         "Onward"<Icon name={icons.arrow_right}/>

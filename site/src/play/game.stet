@@ -3,24 +3,27 @@ import ../card { Card }
 import ../progress
 import ../rebus { Rebus, Term }
 import ../room { Room }
+import ../solver
 import ../things { Thing }
+import ../visit { Visit }
 import ../wording
 
 // This matches the animation in matron.css.
 const time_to_cross_room = 3.6s
 
-// The position of the first order that's still to be given.
-fn next_order(room: Room) -> Size? {
-  visit = progress.visit_to(room)
-  visit.words.find_where(word => not visit.is_given(word))
+// The first order that's still to be given, or the last one if they all have been.
+fn next_order(visit: Visit) -> Text {
+  visit.words_left().first() else visit.words[visit.words.size - 1]
 }
 
 pub helper game(room: Room) {
-  pub var chosen: Size = next_order(room) else (room.orders.size - 1)
+  pub var word = next_order(progress.visit_to(room))
   pub var line = Rebus()
 
   // Why the latest move was refused, until the next one.
   pub var objection: Text? = none
+
+  var hints_taken: Size = 0
 
   // How many times the headmaster has rattled his lid.
   pub var rattles = 0
@@ -30,14 +33,25 @@ pub helper game(room: Room) {
 
   pub live place = room.place
   pub live visit = progress.visit_to(room)
-  pub live order = room.orders[@chosen]
-  pub live word = @order.answer.word
+  pub live order = room.orders[@visit.words.find(@word) else panic("it's one of the orders")]
 
   // Where to go once this room is finished.
   pub live next_stop = progress.next_stop()
 
   // The card for the chosen order, once that's been given.
   pub live card = @visit.card_for(@word)
+
+  // A way to give the chosen order that leaves enough for the others. It's empty at a dead end.
+  pub live plan: List<Term> = solver.finish(@visit)?.card_for(@word)?.rebus.terms else []
+  pub live hinted: List<Term> = @plan[..min(@hints_taken, @plan.size)]
+  pub live wrong_turn = if @plan.is_empty() { solver.wrong_turn(@visit) } else { none }
+  pub live is_over = @visit.is_finished() or @wrong_turn is not none
+
+  task forget_hints {
+    restart on @plan, @card
+
+    @hints_taken = 0
+  }
 
   // Another tab may give the chosen order, or use a thing that's in this tab's line.
   task drop_stale_line {
@@ -52,14 +66,12 @@ pub helper game(room: Room) {
   }
 
   // The line is kept, since it may suit the other order better.
-  pub fn choose(position: Size) {
-    @chosen = position
+  pub fn choose(chosen: Str) {
+    @word = chosen
     @objection = none
   }
 
-  pub fn move_on() {
-    if next_order(room) is some(position) { choose(position) }
-  }
+  pub fn move_on() { choose(next_order(@visit)) }
 
   // Puts a thing at the end of the line, or takes it out if it's there with this sign already.
   pub fn toggle(term: Term) {
@@ -82,6 +94,12 @@ pub helper game(room: Room) {
     }
   }
 
+  pub fn take_hint() {
+    @hints_taken += 1
+    @rattles += 1
+    @objection = none
+  }
+
   // Gives whichever of the waiting orders the line spells, even if it isn't the chosen one.
   pub fn give_order() {
     @rattles += 1
@@ -96,7 +114,7 @@ pub helper game(room: Room) {
       return
     }
 
-    choose(@visit.words.find(solved.word) else panic("the word is one of the room's"))
+    choose(solved.word)
     send_for_matron(solved.rebus.terms.map(term => term.thing))
   }
 
@@ -108,9 +126,9 @@ pub helper game(room: Room) {
     @tray = none
   }
 
-  pub fn withdraw(position: Size) {
-    progress.withdraw(room, @visit.words[position])
+  pub fn withdraw(given: Str) {
+    progress.withdraw(room, given)
     @tray = none
-    choose(position)
+    choose(given)
   }
 }

@@ -88,3 +88,32 @@ test "the headmaster follows the sum, and Matron carries off what it used" {
   wait(4s)
   expect tab.count(css(".matron")) == 0
 }
+
+test "hints point out one thing at a time, and start again for the next order" {
+  tab = open_tab("/#nature_room")
+  expect status(tab) == "Leave just the letters of HALT, in any arrangement. 4 objects will do it."
+  for count in 1..=4 {
+    tab.click("Hint")
+    expect tab.count(css(".hinted")) == count
+  }
+
+  expect tab.is_disabled("Hint")
+  expect status(tab) == "He rattles at 4 of 4 objects: + MOTH + PLANET − MOP − NET"
+  expect tab.texts(css(".hinted .tag")).sorted() == ["MOP", "MOTH", "NET", "PLANET"]
+  tab.click("LEARN")
+  expect tab.count(css(".hinted")) == 0
+}
+
+test "a sum that strands another order is pointed out, and can be taken back" {
+  tab = open_tab("/#tower")
+  give(tab, "+rope +saw +sled -sword")
+  give(tab, "+ham +sun +rat -star")
+  expect orders(tab) == "SORRY, PLEASE ✓, HUMAN ✓"
+  if each(false, true) { tab.reload() }
+  expect tab.is_disabled("Add key")
+
+  tab.click("Take back HUMAN")
+  expect orders(tab) == "SORRY, PLEASE ✓, HUMAN"
+  give(tab, "+ham +sun +nail -snail")
+  expect tab.is_visible("Next order")
+}

@@ -5,8 +5,15 @@ import ../art/scenery { scenery }
 import ./game { game }
 
 pub view Headmaster(game: game) {
-  live thought = if game.card is none { game.order.plea } else { game.order.thanks }
-  live mood: Mood = if game.objection is not none {
+  live thought: Text = if game.wrong_turn is not none {
+    "Matron! Come back! I hadn't finished with those."
+  } else if game.card is none {
+    game.order.plea
+  } else {
+    game.order.thanks
+  }
+
+  live mood: Mood = if game.objection is not none or game.wrong_turn is not none {
     :cross
   } else if game.card is not none or game.line.spells(game.word) {
     :pleased

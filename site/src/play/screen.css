@@ -40,7 +40,7 @@
 .easel { padding: 10px var(--margin) 12px; border-top: 3px solid var(--ink); background: var(--floor) }
 
 @media (max-width: 760px) {
-  .stage { grid-template-columns: minmax(0, 1fr); align-content: end; gap: 0; padding-block: 8px }
+  .stage { grid-template-columns: minmax(0, 1fr); align-content: start; gap: 0; padding-block: 8px }
   .easel { padding-block: 6px }
 }
 

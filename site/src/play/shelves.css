@@ -1,7 +1,7 @@
 .shelves {
   --plank: 34px;
   --knob: 28px;
-  --picture: clamp(52px, 20dvh - 84px, 104px);
+  --picture: clamp(52px, 28dvh - 134px, 116px);
   align-self: center;
   border: 3px solid var(--ink);
   border-radius: 14px 14px 4px 4px;
@@ -54,6 +54,10 @@
 
 .add:hover :global(.picture) { scale: 1.08 }
 .in-line :global(.picture) { opacity: 0.3 }
+
+.hinted { background: radial-gradient(closest-side at 50% 38%, #ffd23f 55%, transparent) }
+.hinted:not(.in-line) :global(.picture) { animation: wobble 0.35s 6 }
+@keyframes wobble { 25% { rotate: -8deg } 75% { rotate: 8deg } }
 
 .tag {
   position: absolute;

@@ -26,13 +26,14 @@ pub view Shelves(game: game) {
 view Ornament(game: game, thing: Thing) {
   live added = Term { sign: :plus, thing }
   live subtracted = Term { sign: :minus, thing }
+  live is_hinted = game.hinted.any(term => term.thing == thing)
 
-  <li class="ornament" class.in-line={game.line.uses(thing)}>
+  <li class="ornament" class.in-line={game.line.uses(thing)} class.hinted={@is_hinted}>
     <button
       class="plain add"
       aria-label="Add {thing.name}"
       aria-pressed={game.line.terms.has(@added)}
-      disabled={game.visit.is_finished()}
+      disabled={game.is_over}
       on.click={game.toggle(@added)}
     >
       <Picture thing={thing}/>
@@ -43,7 +44,7 @@ view Ornament(game: game, thing: Thing) {
       class="plain subtract"
       aria-label="Subtract {thing.name}"
       aria-pressed={game.line.terms.has(@subtracted)}
-      disabled={game.visit.is_finished()}
+      disabled={game.is_over}
       on.click={game.toggle(@subtracted)}
     >
       <span class="knob">{symbol(:minus)}</span>
