@@ -1,6 +1,8 @@
 // Screens are chosen by the address's fragment, so the page works in any folder of any host.
 import router
 import site
+import ./cards/decode { Decode }
+import ./cards/puzzle
 import ./ending { Ending }
 import ./masthead { Masthead }
 import ./play/screen { RoomScreen }
@@ -26,11 +28,21 @@ view Screen(address: Str) {
     <RoomScreen room={room}/>
   } else if address == "ending" and progress.next_stop() == "ending" {
     <Ending/>
+  } else if puzzle.card_at(address) is some(card) {
+    <Decode card={card}/>
+  } else if address.starts_with(puzzle.address_prefix) {
+    <Lost title="Someone has spilled tea on this card">
+      "Its link is damaged, so ask your friend to send it again."
+    </Lost>
   } else {
-    <main class="sheet">
-      <h2>"Out of bounds"</h2>
-      <p>"There's nothing for you down this corridor."</p>
-      <a class="button primary" href="#{progress.next_stop()}">"Back to the headmaster"</a>
-    </main>
+    <Lost title="Out of bounds">"There's nothing for you down this corridor."</Lost>
   }
+}
+
+view Lost(title: Str, children: view()) {
+  <main class="sheet">
+    <h2>{title}</h2>
+    <p>children()</p>
+    <a class="button primary" href="#{progress.next_stop()}">"Back to the headmaster"</a>
+  </main>
 }

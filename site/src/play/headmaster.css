@@ -28,20 +28,6 @@ svg { width: 100%; max-height: max(230px, 100dvh - 440px); overflow: visible }
 .thought::before { top: calc(100% + 8px); right: 16%; width: 28px; height: 22px }
 .thought::after { top: calc(100% + 36px); right: 22%; width: 17px; height: 14px }
 
-.lid { transform-origin: 140px 86px; animation: rattle 0.5s }
-.steam { animation: rise 3s infinite }
-
-@keyframes rattle {
-  15%, 55% { translate: 0 -12px; rotate: 8deg }
-  35%, 75% { translate: 0 -5px; rotate: -6deg }
-}
-
-@keyframes rise {
-  from { translate: 0 8px; opacity: 0 }
-  40% { opacity: 0.9 }
-  to { translate: 0 -18px; opacity: 0 }
-}
-
 @media (max-width: 760px) {
   .headmaster { flex-direction: row-reverse; align-items: center; margin-bottom: -3px }
   .headmaster > div { flex: 1 }

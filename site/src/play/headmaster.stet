@@ -2,6 +2,7 @@
 import ../art/draw { Paths }
 import ../art/people { Mood }
 import ../art/scenery { scenery }
+import ../art/teapot { Teapot }
 import ./game { game }
 
 pub view Headmaster(game: game) {
@@ -28,11 +29,4 @@ pub view Headmaster(game: game) {
       <g transform="translate(152 50)"><Teapot mood={@mood} rattles={game.rattles}/></g>
     </svg>
   </section>
-}
-
-// His lid rattles whenever `rattles` changes, since a new key starts its animation again.
-pub view Teapot(mood: Mood, rattles: Int) {
-  <g class="steam"><Paths drawing={people.steam}/></g>
-  <Paths drawing={people.teapot + people.face(mood)}/>
-  <g class="lid" key={rattles}><Paths drawing={people.lid}/></g>
 }

@@ -1,0 +1,12 @@
+test "a link that's cut short anywhere holds no card" {
+  address = "card-Ym9hdC1iYXQrcGVuPW9wZW4"
+  expect card_at(address)?.written() == "boat-bat+pen=open"
+  for end in 0..address.size { expect card_at(address[..end]) is none }
+}
+
+test "a link can't carry a wrong sum" {
+  expect card_at("card-{codec.base64_url("boat-bat+pen=shut")}") is none
+}
+
+expect jumbled("open") == "enop".bytes
+expect jumbled("act") == "tca".bytes
