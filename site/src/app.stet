@@ -1,6 +1,8 @@
 // Screens are chosen by the address's fragment, so the page works in any folder of any host.
 import router
 import site
+import widgets/toasts
+import ./cards/album { Album }
 import ./cards/decode { Decode }
 import ./cards/puzzle
 import ./ending { Ending }
@@ -20,6 +22,7 @@ view Page() {
   <div class="light school">
     <Masthead address={@address}/>
     <Screen key={@address} address={@address}/>
+    <toasts.ToastList/>
   </div>
 }
 
@@ -28,6 +31,8 @@ view Screen(address: Str) {
     <RoomScreen room={room}/>
   } else if address == "ending" and progress.next_stop() == "ending" {
     <Ending/>
+  } else if address == "cards" {
+    <Album/>
   } else if puzzle.card_at(address) is some(card) {
     <Decode card={card}/>
   } else if address.starts_with(puzzle.address_prefix) {

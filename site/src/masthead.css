@@ -26,6 +26,7 @@ a {
 
 a:hover { background: #fff2 }
 a[aria-current] { background: var(--paper); color: var(--wine) }
+.cards { display: flex; align-items: center; gap: 6px; padding-block: 6px }
 .dots { display: flex; justify-content: center; gap: 4px }
 .dots i { width: 8px; height: 8px; border: 1px solid; border-radius: 50% }
 .dots .given { background: var(--gold) }
@@ -37,3 +38,5 @@ a[aria-current] { background: var(--paper); color: var(--wine) }
   nav { order: 1; width: 100% }
   a { padding: 2px 8px 4px; font-size: 13px }
 }
+
+@media print { header { display: none } }

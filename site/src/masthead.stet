@@ -1,4 +1,5 @@
 // The title, and a link to each room with a dot for each of its orders.
+import icons { Icon }
 import ./progress
 import ./room { Room }
 import ./school
@@ -11,6 +12,9 @@ pub view Masthead(address: Str) {
         <RoomLink room={room} is_current={room.id() == address}/>
       }
     </nav>
+    <a class="cards" href="#cards" aria-current={if address == "cards" { "page" }}>
+      <Icon name={icons.images}/>{progress.cards.size.with_noun("card", "cards")}
+    </a>
   </header>
 }
 

@@ -13,6 +13,8 @@ Saved is Json
 
 live saved = storage.slot("teapot-rebus", Saved {})
 
+pub live cards = @saved.value.cards.values().flat_map(room => room.filter_map(Card.read))
+
 fn Saved.visit_to(self, room: Room) -> Visit {
   var visit = room.enter()
   if @cards.get(room.id()) is some(written) { visit.replay(written) }

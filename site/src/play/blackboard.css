@@ -1,5 +1,4 @@
 .blackboard {
-  --foreground: var(--gold);
   padding: 4px 20px 12px;
   border: 8px solid var(--wood);
   border-radius: 10px;
@@ -8,7 +7,7 @@
   color: var(--chalk);
 }
 
-.blackboard :global([role="tablist"]) { border-color: #fff3; box-shadow: none; justify-content: center }
+.blackboard :global([role="tablist"]) { --foreground: var(--gold); border-color: #fff3; box-shadow: none; justify-content: center }
 .blackboard :global([role="tab"]) { color: #c3d0c6; font: 700 15px var(--font-letters); letter-spacing: 0.08em }
 .blackboard :global([role="tab"][aria-selected="true"]) { color: var(--gold); border-color: var(--gold) }
 
@@ -33,6 +32,7 @@
 .spare { max-width: 18rem; margin: 6px 0 0; color: var(--pink-chalk); text-align: center; overflow-wrap: anywhere }
 .spare b { font: 700 18px var(--font-letters); letter-spacing: 0.15em }
 
+.sum :global(.face) { rotate: -1deg; animation: pop 0.35s }
 .dead-end p { max-width: 38rem; margin: 0; color: var(--pink-chalk); font-size: 1.15em; text-align: center }
 
 footer { display: flex; flex-wrap: wrap; align-items: center; justify-content: end; gap: 8px }

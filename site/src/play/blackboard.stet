@@ -2,6 +2,9 @@
 import icons { Icon }
 import widgets/tabs
 import ../art/draw { Picture }
+import ../card { Card }
+import ../cards/face { CardFace }
+import ../cards/send { SendDialog }
 import ../letters
 import ../wording { capitals, symbol }
 import ./game { game }
@@ -24,10 +27,10 @@ pub view Blackboard(game: game) {
     <tabs.Panel id="orders">
       if game.wrong_turn is some(word) {
         <DeadEnd game={game} word={word}/>
-      } else if game.card is none {
-        <Working game={game}/>
+      } else if game.card is some(card) {
+        <Given key={card.written()} game={game} card={card}/>
       } else {
-        <Given game={game}/>
+        <Working game={game}/>
       }
     </tabs.Panel>
   </section>
@@ -130,9 +133,15 @@ view DeadEnd(game: game, word: Str) {
   </footer>
 }
 
-view Given(game: game) {
+view Given(game: game, card: Card) {
+  var is_sending = false
+
+  <div class="sum"><CardFace card={card}/></div>
+  if @is_sending { <SendDialog card={card} on.close={@is_sending = false}/> }
   <footer>
+    <p role="status">"{capitals(card.word)}! Your rebus is now a picture card."</p>
     <button on.click={game.withdraw(game.word)}><Icon name={icons.undo_2}/>"Take it back"</button>
+    <button on.click={@is_sending = true}><Icon name={icons.mail}/>"Send to a friend"</button>
     if game.visit.is_finished() {
       <a class="button primary" href="#{game.next_stop}">
         "Onward"<Icon name={icons.arrow_right}/>

@@ -1,0 +1,39 @@
+import test_tabs { css, open_tab }
+import ../steps { give, status }
+
+with test_tabs
+
+test "a solved rebus can be sent to a friend, who sees the same sum" {
+  tab = open_tab("/#study")
+  give(tab, "+horn +apple -apron")
+  tab.click("Send to a friend")
+  tab.click("Copy link")
+  expect tab.is_visible("The link is copied.")
+
+  link = tab.copied() else panic("nothing was copied")
+  expect link.starts_with("http") and not link.contains("help") and not link.contains("study")
+  friend = open_tab("/#{link.cut('#').1 else ""}", browser: "friend")
+  friend.type("Your answer", "help")
+  friend.click("Check")
+  expect status(friend) == "HELP! Top of the class."
+  expect friend.texts(css("figcaption, .face b")) == ["HORN", "+", "APPLE", "−", "APRON", "= ?"]
+}
+
+test "the album has a card for each order that stands" {
+  tab = open_tab("/#cards")
+  tab.click("Back to the headmaster")
+  give(tab, "+boat -bat +pen")
+  give(tab, "+horn +apple -apron")
+  tab.click("Take it back")
+  tab.visit("/#kitchen")
+  give(tab, "+pin +star -pan")
+
+  tab.click("2 cards")
+  expect tab.texts(css("main li button")) == ["Send OPEN", "Send STIR"]
+  tab.click("Send STIR")
+  tab.click("Save picture")
+  expect tab.downloads().map(file => file.name) == ["teapot-rebus.svg"]
+  tab.click("Try it here")
+  tab.click("Name the pictures")
+  expect tab.texts(css("figcaption")) == ["PIN", "STAR", "PAN"]
+}
