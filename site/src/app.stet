@@ -27,7 +27,9 @@ view Page() {
 }
 
 view Screen(address: Str) {
-  if school.room_at(address) is some(room) {
+  live room = school.room_at(address)
+
+  if @room is some(room) {
     <RoomScreen room={room}/>
   } else if address == "ending" and progress.next_stop() == "ending" {
     <Ending/>

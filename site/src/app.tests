@@ -1,5 +1,5 @@
 import test_tabs { css, open_tab }
-import ./steps { give, line, on_shelves, orders }
+import ./steps { give, line, on_shelves, orders, status }
 
 with test_tabs
 
@@ -65,7 +65,21 @@ test "each room has its own line and progress, and the page opens at the first u
 }
 
 test "the ending can't be reached early, and a wrong address leads back" {
-  tab = open_tab(each("/#ending", "/#staff_room"))
+  tab = open_tab(each("/#ending", "/#staff_room", "/#box-", "/#box--1", "/#box-99999999999999999"))
   tab.click("Back to the headmaster")
   expect orders(tab) == "OPEN, HELP, READ"
+}
+
+test "following the hints empties a box of lost property, and leads to the next" {
+  tab = open_tab("/")
+  tab.click("Lost Property box 1")
+  for order in 1..=4 {
+    while not tab.is_disabled("Hint") { tab.click("Hint") }
+    hint = status(tab).lower_ascii().replace("+ ", "+").replace("− ", "-")
+    give(tab, hint.cut(':').1 else panic("a hint lists things after a colon"))
+    tab.click(if order < 4 { "Next order" } else { "Onward" })
+  }
+
+  expect tab.address() == "/#box-2" and tab.count(css(".ornament")) == 15
+  expect tab.is_visible("4 cards")
 }

@@ -26,6 +26,7 @@ a {
 
 a:hover { background: #fff2 }
 a[aria-current] { background: var(--paper); color: var(--wine) }
+a small { color: inherit; font-size: 11px; line-height: 8px; text-align: center }
 .cards { display: flex; align-items: center; gap: 6px; padding-block: 6px }
 .dots { display: flex; justify-content: center; gap: 4px }
 .dots i { width: 8px; height: 8px; border: 1px solid; border-radius: 50% }

@@ -1,7 +1,7 @@
 // The title, and a link to each room with a dot for each of its orders.
 import icons { Icon }
 import ./progress
-import ./room { Room }
+import ./room { Place, Room, box_prefix }
 import ./school
 
 pub view Masthead(address: Str) {
@@ -11,6 +11,7 @@ pub view Masthead(address: Str) {
       for room in school.rooms key room.id() {
         <RoomLink room={room} is_current={room.id() == address}/>
       }
+      <BoxLink address={address}/>
     </nav>
     <a class="cards" href="#cards" aria-current={if address == "cards" { "page" }}>
       <Icon name={icons.images}/>{progress.cards.size.with_noun("card", "cards")}
@@ -30,5 +31,15 @@ view RoomLink(room: Room, is_current: Bool) {
     <span class="dots">
       for position in 0..room.orders.size { <i class.given={position < @given}></i> }
     </span>
+  </a>
+}
+
+view BoxLink(address: Str) {
+  live is_current = address.starts_with(box_prefix)
+  live box: Text = if @is_current { address } else { progress.next_box() }
+
+  <a href="#{@box}" aria-current={if @is_current { "page" }}>
+    {Place.lost_property.title}
+    <small>" {@box.replace("-", " ")}"</small>
   </a>
 }

@@ -3,7 +3,8 @@
 import json { Json }
 import storage
 import ./card { Card }
-import ./room { Room }
+import ./lost_property { orders_in_a_box }
+import ./room { Room, box_id }
 import ./school
 import ./visit { Visit }
 
@@ -30,6 +31,14 @@ pub fn visit_to(room: Room) -> Visit { @saved.value.visit_to(room) }
 // The address of the story's first unfinished room, or else of its ending.
 pub fn next_stop() -> Text {
   school.rooms.first_where(room => not visit_to(room).is_finished())?.id() else "ending"
+}
+
+// The address of the first unfinished box. Counting cards saves stocking each box on the way.
+pub fn next_box() -> Text {
+  var number = 1
+  while @saved.value.cards.get(box_id(number))?.size == orders_in_a_box { number += 1 }
+
+  box_id(number)
 }
 
 pub fn give(room: Room, card: Card) {

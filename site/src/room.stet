@@ -4,6 +4,8 @@ import ./card { Card }
 import ./things { Thing }
 import ./visit { Visit }
 
+pub const box_prefix = "box-"
+
 pub table Place | title: Str {
   study         | "Study"
   kitchen       | "Kitchen"
@@ -11,6 +13,7 @@ pub table Place | title: Str {
   dormitory     | "Dormitory"
   hall          | "Great Hall"
   tower         | "Tower"
+  lost_property | "Lost Property"
 }
 
 // What the headmaster would say if he could, before the order is given and afterward.
@@ -18,6 +21,7 @@ pub data Order { answer: Card, plea: Text, thanks: Text }
 
 pub type Room {
   pub readonly place: Place,
+  pub readonly box: Int?,  // Lost Property has many rooms, which are numbered boxes.
   pub readonly orders: List<Order>,
   pub readonly answer: Visit,
 }
@@ -26,7 +30,7 @@ pub type Room {
 
 // Stocks a room with the things in its orders' answers and some decoys, jumbled so that the shelves
 // give nothing away. Returns none if the answers can't all be given.
-pub fn Room.stocked(place: Place, orders: [Order], decoys: [Thing]) -> Room? {
+pub fn Room.stocked(place: Place, orders: [Order], decoys: [Thing], box: Int? = none) -> Room? {
   needed = orders.flat_map(order => order.answer.rebus.terms.map(term => term.thing))
   var stock = Thing.all.filter(thing => needed.has(thing) or decoys.has(thing))
   var jumble = random.new(3)
@@ -37,7 +41,7 @@ pub fn Room.stocked(place: Place, orders: [Order], decoys: [Thing]) -> Room? {
     answer.give(order.answer) catch _ { return none }
   }
 
-  Room { place, orders, answer }
+  Room { place, box, orders, answer }
 }
 
 // The room as it's found, with no orders given.
@@ -48,4 +52,8 @@ pub fn Room.enter(self) -> Visit {
 }
 
 // What the room is called in addresses and in saved progress.
-pub fn Room.id(self) -> Text { @place.name }
+pub fn Room.id(self) -> Text {
+  if @box is some(number) { box_id(number) } else { @place.name }
+}
+
+pub fn box_id(number: Int) -> Text { "{box_prefix}{number}" }

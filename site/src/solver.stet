@@ -48,10 +48,10 @@ pub fn wrong_turn(visit: Visit) -> Text? {
 
 // The sets of options that meet the needs exactly.
 fn balance(needs: Needs, take options: List<Term>, longest: Int) -> List<List<Term>> {
+  if longest == 0 and needs.any(count => count != 0) { return [] }
   letter = hardest_letter(needs, options) else return [[]]
-  var found = List<List<Term>>()
-  if longest == 0 { return found }
 
+  var found = List<List<Term>>()
   for term in options.filter(option => helps(option, letter, needs)) {
     // Every set that has this term is about to be found, so later branches go without it.
     options.retain(option => option != term)

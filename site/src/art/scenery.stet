@@ -10,6 +10,7 @@ pub fn scenery(place: Place) -> Drawing {
     :dormitory => night_window() + curtains(:teal) + desk(:pink) + books()
     :hall => stained_glass() + curtains(:red) + desk(:wine) + trophy()
     :tower => night_window() + desk(:purple) + cauldron()
+    :lost_property => desk(:teal) + crates()
   }
 }
 
@@ -96,4 +97,12 @@ fn cauldron() -> Drawing {
   solid(:lime, "M54 226q4-18 20-10 12-16 26-2 18-6 22 12z")
     + solid(:slate, "M54 228c-22 24-8 50 14 50h40c22 0 36-26 14-50z")
     + rod(:slate, 5, "M48 228h80")
+}
+
+fn crates() -> Drawing {
+  solid(:tan, box(20, 196, 130, 82))
+    + solid(:brown, box(36, 128, 104, 68))
+    + solid(:tan, box(28, 78, 86, 50) + "M28 78L12 56h30l14 22zM114 78l18-20h-30L86 78z")
+    + solid(:white, box(50, 226, 60, 28) + box(66, 152, 46, 24) + box(52, 94, 38, 20))
+    + line("M60 236h40M60 245h26M75 164h28M61 104h20")
 }

@@ -36,7 +36,7 @@ pub helper game(room: Room) {
   pub live order = room.orders[@visit.words.find(@word) else panic("it's one of the orders")]
 
   // Where to go once this room is finished.
-  pub live next_stop = progress.next_stop()
+  pub live next_stop = if room.box is none { progress.next_stop() } else { progress.next_box() }
 
   // The card for the chosen order, once that's been given.
   pub live card = @visit.card_for(@word)

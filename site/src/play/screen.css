@@ -32,8 +32,10 @@
   --pattern: repeating-conic-gradient(from 45deg, #fff2 0 25%, transparent 0 50%) 0 0 / 64px 64px;
 }
 
-[data-place="tower"] {
-  --wall: #5c5177;
+[data-place="tower"] { --wall: #5c5177 }
+[data-place="lost_property"] { --wall: #b0735c }
+
+[data-place="tower"], [data-place="lost_property"] {
   --pattern: conic-gradient(from 90deg at 3px 3px, transparent 25%, #0002 0) 0 0 / 96px 48px;
 }
 
