@@ -1,4 +1,4 @@
-import test_tabs { css, open_tab }
+import test_tabs { css, open_blank_tab, open_tab }
 import ./steps { give, line, on_shelves, orders, status }
 
 with test_tabs
@@ -82,4 +82,21 @@ test "following the hints empties a box of lost property, and leads to the next"
 
   expect tab.address() == "/#box-2" and tab.count(css(".ornament")) == 15
   expect tab.is_visible("4 cards")
+}
+
+test "the sound stays off once it's turned off" {
+  tab = open_tab("/")
+  expect tab.attribute("Sound", "aria-pressed") == "true"
+  tab.click("Sound")
+  tab.reload()
+  expect tab.attribute("Sound", "aria-pressed") == "false"
+}
+
+test "reading the rules leaves the line as it was" {
+  tab = open_tab("/")
+  tab.click("Add boat")
+  tab.click("How to play")
+  expect tab.texts(css("dialog figcaption")) == ["BOAT", "BAT", "PEN"]
+  tab.click("Yes, Headmaster")
+  expect tab.count(css("dialog")) == 0 and line(tab) == "BOAT"
 }

@@ -24,7 +24,8 @@ a {
   text-decoration: none;
 }
 
-a:hover { background: #fff2 }
+button { color: inherit }
+a:hover, button:hover { background: #fff2 }
 a[aria-current] { background: var(--paper); color: var(--wine) }
 a small { color: inherit; font-size: 11px; line-height: 8px; text-align: center }
 .cards { display: flex; align-items: center; gap: 6px; padding-block: 6px }

@@ -1,10 +1,14 @@
 // The title, and a link to each room with a dot for each of its orders.
 import icons { Icon }
+import ./help { HelpDialog }
 import ./progress
 import ./room { Place, Room, box_prefix }
 import ./school
+import ./sound
 
 pub view Masthead(address: Str) {
+  var shows_help = false
+
   <header>
     <h1><small>"The Headmaster's "</small>"Teapot Rebus"</h1>
     <nav aria-label="Rooms">
@@ -16,7 +20,19 @@ pub view Masthead(address: Str) {
     <a class="cards" href="#cards" aria-current={if address == "cards" { "page" }}>
       <Icon name={icons.images}/>{progress.cards.size.with_noun("card", "cards")}
     </a>
+    <button
+      class="ghost icon"
+      aria-label="Sound"
+      aria-pressed={sound.is_on}
+      on.click={sound.toggle()}
+    >
+      <Icon name={if sound.is_on { icons.volume_2 } else { icons.volume_x }}/>
+    </button>
+    <button class="ghost icon" aria-label="How to play" on.click={@shows_help = true}>
+      <Icon name={icons.circle_question_mark}/>
+    </button>
   </header>
+  if @shows_help { <HelpDialog on.close={@shows_help = false}/> }
 }
 
 view RoomLink(room: Room, is_current: Bool) {

@@ -4,6 +4,7 @@ import ../progress
 import ../rebus { Rebus, Term }
 import ../room { Room }
 import ../solver
+import ../sound { Sound }
 import ../things { Thing }
 import ../visit { Visit }
 import ../wording
@@ -60,6 +61,17 @@ pub helper game(room: Room) {
     if @card is not none or @line.terms.any(term => not @visit.has(term.thing)) { wipe() }
   }
 
+  fn rattle(noise: Sound) {
+    @rattles += 1
+    @objection = none
+    sound.play(noise)
+  }
+
+  fn refuse(reason: Str) {
+    rattle(:clunk)
+    @objection = reason
+  }
+
   pub fn wipe() {
     @line = Rebus()
     @objection = none
@@ -78,43 +90,38 @@ pub helper game(room: Room) {
     if @line.terms.has(term) { return take_out(term.thing) }
     if @card is not none { move_on() }
 
-    @rattles += 1
-    @objection = none
     others = @line.terms.filter(other => other.thing != term.thing)
     @line = Rebus.from_terms(others + [term]) catch refusal {
-      @objection = wording.explain(refusal)
-      return
+      return refuse(wording.explain(refusal))
     }
+
+    rattle(:rattle)
   }
 
   pub fn take_out(thing: Thing) {
     @objection = none
     @line.remove(thing) catch refusal {
-      @objection = "The {wording.capitals(thing.name)} has to stay. {wording.explain(refusal)}"
+      refuse("The {wording.capitals(thing.name)} has to stay. {wording.explain(refusal)}")
     }
   }
 
   pub fn take_hint() {
     @hints_taken += 1
-    @rattles += 1
-    @objection = none
+    rattle(:rattle)
   }
 
   // Gives whichever of the waiting orders the line spells, even if it isn't the chosen one.
   pub fn give_order() {
-    @rattles += 1
-    solved = @visit.words_left().filter_map(word => Card.solved(@line, word)).first() else {
-      @objection = wording.difference(@line.remainder, @word)
-      return
-    }
+    solved = @visit.words_left().filter_map(word => Card.solved(@line, word)).first()
+      else return refuse(wording.difference(@line.remainder, @word))
 
     wipe()
     progress.give(room, solved) catch _ {
-      @objection = "Matron has been here already, in another tab."
-      return
+      return refuse("Matron has been here already, in another tab.")
     }
 
     choose(solved.word)
+    rattle(:chime)
     send_for_matron(solved.rebus.terms.map(term => term.thing))
   }
 
