@@ -22,8 +22,12 @@
 
 body { background: var(--floor); color: var(--ink) }
 dialog { width: min(40rem, 100vw - 16px); background: var(--paper); color: var(--ink) }
+dialog h2 { outline: none }
 svg { stroke-linecap: round; stroke-linejoin: round }
 .picture { display: block; height: auto; overflow: visible }
+
+.school { --secondary: #e5cf9f; --accent: #dcc289 }
+.toasts { --toasts-inset: 4.5rem 1rem auto auto }
 
 :is(button, .button).primary { border: 2px solid var(--ink); background: var(--gold); color: var(--ink); font-weight: 700 }
 :is(button, .button).primary:hover { background: #ffe083 }

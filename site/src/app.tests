@@ -100,3 +100,17 @@ test "reading the rules leaves the line as it was" {
   tab.click("Yes, Headmaster")
   expect tab.count(css("dialog")) == 0 and line(tab) == "BOAT"
 }
+
+test "each kind of screen fits a phone" {
+  set_time_limit(120s)
+  tab = open_tab("/#dormitory")
+  tab.resize(360, 660)
+  give(tab, "+cone +scarf +skate -cake -rat")
+  for step in ["1 card", "Send CONFESS", "Try it here", "Name the pictures"] {
+    expect not tab.overflows_horizontally(css("html"))
+    tab.click(step)
+  }
+
+  expect not tab.overflows_horizontally(css(".face"))
+  expect tab.bounding_box("Your answer").width > 150.0
+}

@@ -6,7 +6,8 @@ import ./school
 pub view HelpDialog(on.close) {
   <dialog.Dialog aria-label="School rules" on.close={on.close()}>
     <div class="stack">
-      <h2>"School rules"</h2>
+      // The focus starts here, or a phone would open the rules scrolled to their end.
+      <h2 tabindex="-1" autofocus>"School rules"</h2>
       <p>
         "The headmaster can't speak, so he gives his orders by rattling his lid at things. BOAT minus BAT plus PEN leaves the letters of OPEN."
       </p>

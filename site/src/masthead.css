@@ -24,7 +24,7 @@ a {
   text-decoration: none;
 }
 
-button { color: inherit }
+button { color: inherit; background: none }
 a:hover, button:hover { background: #fff2 }
 a[aria-current] { background: var(--paper); color: var(--wine) }
 a small { color: inherit; font-size: 11px; line-height: 8px; text-align: center }

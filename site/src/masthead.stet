@@ -9,7 +9,15 @@ import ./sound
 pub view Masthead(address: Str) {
   var shows_help = false
 
-  <header>
+  // A new screen starts at its top, and on a phone the row of rooms slides to the current one.
+  task come_into_view {
+    restart on address
+
+    Window.scroll_into_view("masthead")
+    Window.scroll_into_view("current-room")
+  }
+
+  <header id="masthead">
     <h1><small>"The Headmaster's "</small>"Teapot Rebus"</h1>
     <nav aria-label="Rooms">
       for room in school.rooms key room.id() {
@@ -39,6 +47,7 @@ view RoomLink(room: Room, is_current: Bool) {
   live given = progress.visit_to(room).cards.size
 
   <a
+    id={if is_current { "current-room" }}
     href="#{room.id()}"
     aria-label="{room.place.title}, {@given} of {room.orders.size} orders given"
     aria-current={if is_current { "page" }}
@@ -54,7 +63,7 @@ view BoxLink(address: Str) {
   live is_current = address.starts_with(box_prefix)
   live box: Text = if @is_current { address } else { progress.next_box() }
 
-  <a href="#{@box}" aria-current={if @is_current { "page" }}>
+  <a id={if @is_current { "current-room" }} href="#{@box}" aria-current={if @is_current { "page" }}>
     {Place.lost_property.title}
     <small>" {@box.replace("-", " ")}"</small>
   </a>

@@ -2,6 +2,7 @@ main { --card-picture: 124px }
 form { display: flex; flex-flow: row wrap }
 
 input {
+  flex: none;
   width: 12rem;
   border: 2px solid var(--ink);
   font: 700 20px var(--font-letters);

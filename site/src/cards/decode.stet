@@ -33,7 +33,13 @@ pub view Decode(card: Card) {
     if @verdict != :right {
       if @clues == :letters { <Jumble word={card.word}/> }
       <form class="row" on.submit={check()}>
-        <input aria-label="Your answer" autocomplete="off" spellcheck="false" value={edit @guess}/>
+        <input
+          aria-label="Your answer"
+          placeholder="Answer"
+          autocomplete="off"
+          spellcheck="false"
+          value={edit @guess}
+        />
         <button class="primary" disabled={@guess.is_blank()}>"Check"</button>
         if @clues != :letters {
           <button

@@ -7,6 +7,7 @@ import ../rebus { Term }
 import ../wording { symbol }
 
 const margin = 40
+const caption_width = 552
 
 // Each term takes a picture that's 100 wide, and a gap for the next sign.
 const term_width = 144
@@ -15,7 +16,7 @@ pub fn svg(card: Card) -> Text {
   terms = card.rebus.terms
   pictures = List.filled_by(terms.size, position => term_markup(terms[position], position))
   end = margin + terms.size * term_width
-  width = end + 2 * margin
+  width = max(end + 2 * margin, caption_width)
 
   file: Html = """
     <svg xmlns="http://www.w3.org/2000/svg" viewBox="0 0 {width} 240" width="{2 * width}"

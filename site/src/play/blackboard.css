@@ -32,7 +32,7 @@
 .spare { max-width: 18rem; margin: 6px 0 0; color: var(--pink-chalk); text-align: center; overflow-wrap: anywhere }
 .spare b { font: 700 18px var(--font-letters); letter-spacing: 0.15em }
 
-.sum :global(.face) { rotate: -1deg; animation: pop 0.35s }
+.sum :global(.face) { --card-picture: 64px; rotate: -0.6deg; animation: pop 0.35s }
 .dead-end p { max-width: 38rem; margin: 0; color: var(--pink-chalk); font-size: 1.15em; text-align: center }
 
 footer { display: flex; flex-wrap: wrap; align-items: center; justify-content: end; gap: 8px }

@@ -94,7 +94,7 @@ view Line(game: game) {
       </li>
     }
     if game.line.terms.is_empty() {
-      <li class="prompt">"Pick objects from the shelves with + and −"</li>
+      <li class="prompt">"Line up objects with + and −"</li>
     }
   </ol>
 }
@@ -139,7 +139,7 @@ view Given(game: game, card: Card) {
   <div class="sum"><CardFace card={card}/></div>
   if @is_sending { <SendDialog card={card} on.close={@is_sending = false}/> }
   <footer>
-    <p role="status">"{capitals(card.word)}! Your rebus is now a picture card."</p>
+    <p role="status">"{capitals(card.word)}! Matron keeps the objects, and you keep the card."</p>
     <button on.click={game.withdraw(game.word)}><Icon name={icons.undo_2}/>"Take it back"</button>
     <button on.click={@is_sending = true}><Icon name={icons.mail}/>"Send to a friend"</button>
     if game.visit.is_finished() {

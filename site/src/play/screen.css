@@ -8,7 +8,7 @@
   grid-template-columns: minmax(0, 4fr) minmax(0, 6fr);
   gap: 24px;
   padding: 14px var(--margin);
-  overflow: hidden;
+  overflow: clip;
   background:
     linear-gradient(to top, #5b3822 88px, var(--ink) 0 91px, transparent 0),
     var(--pattern),
