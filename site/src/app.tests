@@ -1,5 +1,5 @@
-import test_tabs { css, open_blank_tab, open_tab }
-import ./steps { give, line, on_shelves, orders, status }
+import test_tabs { css, open_tab }
+import ./steps { give, line, on_shelves, open_quietly, orders, status }
 
 with test_tabs
 
@@ -37,7 +37,7 @@ const walkthrough: List<(List<Text>, Text)> = [
 
 test "the whole story can be played to its ending" {
   set_time_limit(120s)
-  tab = open_tab("/")
+  tab = open_quietly("/")
   for (answers, left_over) in walkthrough {
     for answer in answers { give(tab, answer) }
     expect on_shelves(tab) == left_over
@@ -48,7 +48,7 @@ test "the whole story can be played to its ending" {
 }
 
 test "each room has its own line and progress, and the page opens at the first unfinished one" {
-  tab = open_tab("/")
+  tab = open_quietly("/")
   tab.click("Add boat")
   tab.click("Kitchen, 0 of 4 orders given")
   expect line(tab) == ""
@@ -65,13 +65,15 @@ test "each room has its own line and progress, and the page opens at the first u
 }
 
 test "the ending can't be reached early, and a wrong address leads back" {
-  tab = open_tab(each("/#ending", "/#staff_room", "/#box-", "/#box--1", "/#box-99999999999999999"))
+  tab = open_quietly(
+    each("/#ending", "/#staff_room", "/#box-", "/#box--1", "/#box-99999999999999999")
+  )
   tab.click("Back to the headmaster")
   expect orders(tab) == "OPEN, HELP, READ"
 }
 
 test "following the hints empties a box of lost property, and leads to the next" {
-  tab = open_tab("/")
+  tab = open_quietly("/")
   tab.click("Lost Property box 1")
   for order in 1..=4 {
     while not tab.is_disabled("Hint") { tab.click("Hint") }
@@ -93,7 +95,7 @@ test "the sound stays off once it's turned off" {
 }
 
 test "reading the rules leaves the line as it was" {
-  tab = open_tab("/")
+  tab = open_quietly("/")
   tab.click("Add boat")
   tab.click("How to play")
   expect tab.texts(css("dialog figcaption")) == ["BOAT", "BAT", "PEN"]
@@ -113,4 +115,10 @@ test "each kind of screen fits a phone" {
 
   expect not tab.overflows_horizontally(css(".face"))
   expect tab.bounding_box("Your answer").width > 150.0
+}
+
+test "random play never breaks the page" {
+  set_time_limit(120s)
+  tab = open_quietly(each("/", "/#box-1", "/#card-Ym9hdC1iYXQrcGVuPW9wZW4"))
+  tab.run_random_steps(60)
 }

@@ -42,7 +42,11 @@ pub fn Rebus.from_terms(terms: [Term]) -> Rebus {
   rebus
 }
 
-pub fn Rebus.uses(self, thing: Thing) -> Bool { @terms.any(term => term.thing == thing) }
+pub fn Rebus.uses(self, thing: Thing) -> Bool {
+  claim result == any term in @terms { term.thing == thing }
+
+  @terms.any(term => term.thing == thing)
+}
 
 pub fn Rebus.append(edit self, term: Term) {
   spec name = term.thing.name.bytes

@@ -1,5 +1,13 @@
 // Steps and questions that the page tests share.
-import test_tabs { BrowserTab, css }
+import test_tabs { BrowserTab, css, open_tab, wait }
+
+// The simulated browser has no sound, so a test that makes any is moved to the slower Chromium.
+pub fn open_quietly(address: Str) -> BrowserTab {
+  tab = open_tab(address)
+  tab.store(:local, "teapot-rebus-muted", "true")
+  wait(1s)
+  tab
+}
 
 // Presses the buttons for a sum such as "+boat -bat +pen".
 pub fn line_up(tab: BrowserTab, sum: Str) {

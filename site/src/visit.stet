@@ -22,6 +22,8 @@ pub fn Visit.new(stock: [Thing], words: [Text]) -> Visit { Visit { stock, words,
 
 // Whether a thing is in the room, and Matron hasn't carried it away.
 pub fn Visit.has(self, thing: Thing) -> Bool {
+  claim result == (@stock.has(thing) and @cards.count(card => card.rebus.uses(thing)) == 0)
+
   @stock.has(thing) and not @cards.any(card => card.rebus.uses(thing))
 }
 

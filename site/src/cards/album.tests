@@ -1,10 +1,10 @@
 import test_tabs { css, open_tab }
-import ../steps { give, status }
+import ../steps { give, open_quietly, status }
 
 with test_tabs
 
 test "a solved rebus can be sent to a friend, who sees the same sum" {
-  tab = open_tab("/#study")
+  tab = open_quietly("/#study")
   give(tab, "+horn +apple -apron")
   tab.click("Send to a friend")
   tab.click("Copy link")
@@ -20,7 +20,7 @@ test "a solved rebus can be sent to a friend, who sees the same sum" {
 }
 
 test "the album has a card for each order that stands" {
-  tab = open_tab("/#cards")
+  tab = open_quietly("/#cards")
   tab.click("Back to the headmaster")
   give(tab, "+boat -bat +pen")
   give(tab, "+horn +apple -apron")

@@ -1,10 +1,10 @@
-import test_tabs { css, open_tab, wait }
-import ../steps { give, line, line_up, on_shelves, orders, status }
+import test_tabs { css, wait }
+import ../steps { give, line, line_up, on_shelves, open_quietly, orders, status }
 
 with test_tabs
 
 test "the blackboard shows what's struck out, found and left over" {
-  tab = open_tab("/")
+  tab = open_quietly("/")
   line_up(tab, "+boat +apple -bat")
   expect line(tab) == "BOAT+APPLE−BAT"
   expect tab.texts(css(".name span:not(.struck)")).join("") == "OAPPLE"
@@ -19,7 +19,7 @@ test "the blackboard shows what's struck out, found and left over" {
 }
 
 test "a subtraction that's short of a letter is refused, however it's tried" {
-  tab = open_tab("/")
+  tab = open_quietly("/")
   line_up(tab, "+boat -book")
   expect status(tab) == "To subtract BOOK, you'd be short of O and K." and line(tab) == "BOAT"
 
@@ -31,7 +31,7 @@ test "a subtraction that's short of a letter is refused, however it's tried" {
 }
 
 test "pressing a thing again puts it back, or changes its sign" {
-  tab = open_tab("/")
+  tab = open_quietly("/")
   line_up(tab, "+bat +boat +pen +pen")
   expect line(tab) == "BAT+BOAT"
   tab.click("Subtract bat")
@@ -39,7 +39,7 @@ test "pressing a thing again puts it back, or changes its sign" {
 }
 
 test "an order's things stay away after a reload, until it's taken back" {
-  tab = open_tab("/")
+  tab = open_quietly("/")
   give(tab, "+boat -bat +pen")
   tab.reload()
   expect orders(tab) == "OPEN ✓, HELP, READ"
@@ -52,7 +52,7 @@ test "an order's things stay away after a reload, until it's taken back" {
 }
 
 test "a line that spells another order gives that one, and the next thing starts a new line" {
-  tab = open_tab("/")
+  tab = open_quietly("/")
   give(tab, "+apple +horn -apron")
   expect orders(tab) == "OPEN, HELP ✓, READ"
   tab.click("Add pen")
@@ -60,7 +60,7 @@ test "a line that spells another order gives that one, and the next thing starts
 }
 
 test "a line is wiped if another tab uses its things, and is otherwise kept" {
-  (first, second, third) = (open_tab("/"), open_tab("/"), open_tab("/"))
+  (first, second, third) = (open_quietly("/"), open_quietly("/"), open_quietly("/"))
   second.click("READ")
   line_up(second, "+ladder +pen")
   third.click("READ")
@@ -75,7 +75,7 @@ test "a line is wiped if another tab uses its things, and is otherwise kept" {
 }
 
 test "the headmaster follows the sum, and Matron carries off what it used" {
-  tab = open_tab("/")
+  tab = open_quietly("/")
   face = css(".headmaster svg")
   tab.click("Subtract bat")
   expect tab.attribute(face, "aria-label") == "A cross teapot in a mortarboard"
@@ -90,7 +90,7 @@ test "the headmaster follows the sum, and Matron carries off what it used" {
 }
 
 test "hints point out one thing at a time, and start again for the next order" {
-  tab = open_tab("/#nature_room")
+  tab = open_quietly("/#nature_room")
   expect status(tab) == "Leave just the letters of HALT, in any arrangement. 4 objects will do it."
   for count in 1..=4 {
     tab.click("Hint")
@@ -105,7 +105,7 @@ test "hints point out one thing at a time, and start again for the next order" {
 }
 
 test "a sum that strands another order is pointed out, and can be taken back" {
-  tab = open_tab("/#tower")
+  tab = open_quietly("/#tower")
   give(tab, "+rope +saw +sled -sword")
   give(tab, "+ham +sun +rat -star")
   expect orders(tab) == "SORRY, PLEASE ✓, HUMAN ✓"
@@ -116,4 +116,13 @@ test "a sum that strands another order is pointed out, and can be taken back" {
   expect orders(tab) == "SORRY, PLEASE ✓, HUMAN"
   give(tab, "+ham +sun +nail -snail")
   expect tab.is_visible("Next order")
+}
+
+test "an order can be given from the keyboard, and the focus stays on the blackboard" {
+  tab = open_quietly("/")
+  for button in ["Add boat", "Subtract bat", "Add pen", "Rattle the lid"] {
+    tab.press_in(button, "enter")
+  }
+
+  expect orders(tab) == "OPEN ✓, HELP, READ" and tab.is_focused(css("[role=tabpanel]"))
 }
