@@ -1,4 +1,5 @@
 import test_tabs { css, wait }
+import ../art/pictures { picture_of }
 import ../steps { give, line, line_up, on_shelves, open_quietly, orders, status }
 
 with test_tabs
@@ -125,4 +126,19 @@ test "an order can be given from the keyboard, and the focus stays on the blackb
   }
 
   expect orders(tab) == "OPEN ✓, HELP, READ" and tab.is_focused(css("[role=tabpanel]"))
+}
+
+test "a thing has its own picture on the shelf, the blackboard, the tray and the card" {
+  tab = open_quietly("/")
+  wings = picture_of(:bat)[0].path
+  line_up(tab, "+boat -bat")
+  expect tab.attribute(css("[aria-label='Add bat'] path:first-child"), "d") == wings
+  expect tab.attribute(css("[aria-label='Put back bat'] path:first-child"), "d") == wings
+  expect tab.texts(css(".remainder .sign")) == ["→"]
+
+  tab.click("Add pen")
+  expect tab.texts(css(".remainder .sign")) == ["="]
+  tab.click("Rattle the lid")
+  expect tab.attribute(css(".matron g:nth-child(2) path:first-child"), "d") == wings
+  expect tab.attribute(css(".face figure:nth-child(3) path:first-child"), "d") == wings
 }
