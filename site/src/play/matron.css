@@ -11,5 +11,5 @@
   animation: cross 3.6s linear, bustle 0.24s infinite alternate ease-in-out;
 }
 
-@keyframes cross { to { left: 0; translate: -100% } }
+@keyframes cross { to { translate: calc(-100vw - 100%) } }
 @keyframes bustle { from { rotate: -1.2deg } to { rotate: 1.2deg } }
