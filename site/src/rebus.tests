@@ -24,3 +24,13 @@ test "a thing can be taken out, unless a later subtraction needs it" {
   rebus.remove(:bat)
   expect rebus.remainder == "boatpen".bytes
 }
+
+test "a thing that changes its sign moves to the end, unless that would owe a letter" {
+  var rebus = Rebus.from_terms([plus(:bat), plus(:boat), plus(:pen)])
+  rebus.put_last(minus(:bat))
+  expect rebus.terms == [plus(:boat), plus(:pen), minus(:bat)]
+
+  // The BAT would be subtracted before the BOAT was back.
+  expect rebus.put_last(plus(:boat)) fails :missing(:bat, ['b', 'a', 't'])
+  expect rebus.remainder == "open".bytes
+}

@@ -90,11 +90,7 @@ pub helper game(room: Room) {
     if @line.terms.has(term) { return take_out(term.thing) }
     if @card is not none { move_on() }
 
-    others = @line.terms.filter(other => other.thing != term.thing)
-    @line = Rebus.from_terms(others + [term]) catch refusal {
-      return refuse(wording.explain(refusal))
-    }
-
+    @line.put_last(term) catch refusal { return refuse(wording.explain(refusal)) }
     rattle(:rattle)
   }
 
