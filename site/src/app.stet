@@ -10,6 +10,10 @@ import ./masthead { Masthead }
 import ./play/screen { RoomScreen }
 import ./progress
 import ./school
+import ./visit { Visit }
+
+// No handler gives an order unless the rules have chosen its card.
+claim before progress.give(_, given) { Visit.card_from returned some(given) }
 
 const config = site.Config { base: "./" }
 

@@ -1,5 +1,6 @@
 // A visit to a room: what it was stocked with, the orders to give, and the cards made so far.
 import ./card { Card }
+import ./rebus { Rebus }
 import ./things { Thing }
 
 pub type Refusal = not_an_order | already_given | not_in_room(thing: Thing)
@@ -41,6 +42,28 @@ pub fn Visit.is_finished(self) -> Bool {
   }
 
   @words.all(word => @is_given(word))
+}
+
+// The card that a line makes when the lid is rattled. That's for the chosen order if it can be,
+// which matters where two orders are anagrams, and otherwise for the first waiting one that it
+// spells.
+pub fn Visit.card_from(self, line: Rebus, chosen: Str) -> Card? {
+  claim (result is none) == every word in @words { @is_given(word) or not line.spells(word) }
+  claim if result is some(card) {
+    identical(card.rebus, line) and @words.has(card.word) and not @is_given(card.word)
+  }
+
+  claim if result is some(card) and card.word != chosen {
+    @words.first_where(word => not @is_given(word) and line.spells(word)) == card.word
+  }
+
+  // A right answer to the chosen order is never spent on another.
+  claim if @words.has(chosen) and not @is_given(chosen) and line.spells(chosen) {
+    result?.word == chosen
+  }
+
+  spelled = @words.filter(word => not @is_given(word) and line.spells(word))
+  Card.solved(line, if spelled.has(chosen) { chosen } else { try spelled.first() })
 }
 
 // Gives the order on a card, and has Matron carry its things away.

@@ -1,5 +1,4 @@
 // What the player is doing in one room: the order that they're working on, and their line.
-import ../card { Card }
 import ../progress
 import ../rebus { Rebus, Term }
 import ../room { Room }
@@ -108,8 +107,8 @@ pub helper game(room: Room) {
 
   // Gives whichever of the waiting orders the line spells, even if it isn't the chosen one.
   pub fn give_order() {
-    solved = @visit.words_left().filter_map(word => Card.solved(@line, word)).first()
-      else return refuse(wording.difference(@line.remainder, @word))
+    solved =
+      @visit.card_from(@line, @word) else return refuse(wording.difference(@line.remainder, @word))
 
     wipe()
     progress.give(room, solved) catch _ {

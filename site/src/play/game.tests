@@ -60,6 +60,18 @@ test "a line that spells another order gives that one, and the next thing starts
   expect line(tab) == "PEN" and tab.texts(css(".tile.wanted")) == ["O"]
 }
 
+test "a line that spells two orders gives the chosen one, or else the first that's waiting" {
+  tab = open_quietly("/#box-74")
+  (chosen, after) = each(
+    ("TEA", "EAT, HASTEN, ANSWER, TEA ✓"),
+    ("EAT", "EAT ✓, HASTEN, ANSWER, TEA"),
+    ("ANSWER", "EAT ✓, HASTEN, ANSWER, TEA"),
+  )
+  tab.click(chosen)
+  give(tab, "+ant +pie -pin")
+  expect orders(tab) == after
+}
+
 test "a line is wiped if another tab uses its things, and is otherwise kept" {
   (first, second, third) = (open_quietly("/"), open_quietly("/"), open_quietly("/"))
   second.click("READ")
