@@ -1,21 +1,35 @@
 // Finds rebuses, for hints and to notice a dead end. The search only proposes: what it returns is a
 // Card or a Visit, which the rules have checked.
 import ./card { Card }
-import ./rebus { Rebus, Sign, Term }
+import ./rebus { Rebus, Sign, Term, are_different_things, tally }
 import ./things { Thing }
 import ./visit { Visit }
+
+part proofs/solver
 
 // How many more of each letter are needed, from A to Z. It's negative where there are too many.
 type Needs = [Int; 26]
 
+spec fn is_made_from(card: Card, things: [Thing]) -> Bool {
+  every term in card.rebus.terms { things.has(term.thing) }
+}
+
+spec fn is_part_of(part: [Term], whole: [Term]) -> Bool {
+  every term in part { whole.has(term) }
+}
+
 // The ways to spell a word with up to `longest` of the things, shortest first. It may leave out a
 // way that only pads another with things that cancel out.
 pub fn ways(word: Str, things: [Thing], longest: Int) -> List<Card> {
-  var needs: Needs = [0; 26]
-  for letter in word.bytes { needs[letter - 'a'] += 1 }
+  claim every found in result { found.word == word }
+  claim every card: Card {
+    if card.word == word and is_made_from(card, things) and card.rebus.terms.size <= longest {
+      any found in result { is_part_of(found.rebus.terms, card.rebus.terms) }
+    }
+  }
 
-  options = things.flat_map(thing => Sign.all.map(sign => Term { sign, thing }))
-  balance(needs, options, longest).sorted_by(terms => terms.size).map(terms => line_up(terms, word))
+  sets = balance(needs_of(word), with_each_sign(things), longest)
+  sets.sorted_by(terms => terms.size).map(terms => line_up(terms, word))
 }
 
 // The visit as it would be with all of its orders given, or none if that's no longer possible.
@@ -46,17 +60,75 @@ pub fn wrong_turn(visit: Visit) -> Text? {
   none
 }
 
+fn needs_of(word: Str) -> Needs {
+  claim every letter: u8 {
+    if 'a' <= letter <= 'z' { result[letter - 'a'] == word.bytes.count_of(letter) }
+  }
+
+  var needs: Needs = [0; 26]
+  for letter in word.bytes { needs[letter - 'a'] += 1 }
+
+  needs
+}
+
+fn with_each_sign(things: [Thing]) -> List<Term> {
+  claim every term: Term {
+    if things.has(term.thing) { result.has(term) }
+  }
+
+  things.flat_map(thing => Sign.all.map(sign => Term { sign, thing }))
+}
+
 // The sets of options that meet the needs exactly.
 fn balance(needs: Needs, take options: List<Term>, longest: Int) -> List<List<Term>> {
+  claim every way: List<Term> {
+    if meets(way, needs, longest) and is_part_of(way, old options) { has_part_of(result, way) }
+  }
+
   if longest == 0 and needs.any(count => count != 0) { return [] }
   letter = hardest_letter(needs, options) else return [[]]
 
   var found = List<List<Term>>()
-  for term in options.filter(option => helps(option, letter, needs)) {
+  helpers = options.filter(option => helps(option, letter, needs))
+  for at, term in helpers {
+    invariant every way: List<Term> {
+      if meets(way, needs, longest) and is_part_of(way, old options) {
+        has_part_of(found, way) or is_part_of(way, options)
+      }
+    }
+
+    invariant every tried in helpers[..at] { not options.has(tried) }
+
+    spec untried = options
+    spec found_before = found
+
     // Every set that has this term is about to be found, so later branches go without it.
     options.retain(option => option != term)
     others = options.filter(option => option.thing != term.thing)
-    for rest in balance(after(needs, term), others, longest - 1) { found.push([term] + rest) }
+    spec offered = others
+    needs_left = after(needs, term)
+    rests = balance(needs_left, others, longest - 1)
+    found.append(rests.map(rest => [term] + rest))
+    prove every way: List<Term> {
+      if meets(way, needs, longest) and is_part_of(way, untried) and way.has(term) {
+        has_part_of(found, way)
+      }
+    } by {
+      rest_meets(way, term, needs, needs_left, longest)
+      prove is_part_of(without_term(way, term), offered)
+      prove has_part_of(rests, without_term(way, term))
+      if rests.find_where(rest => is_part_of(rest, without_term(way, term))) is some(position) {
+        prove is_part_of(found[found_before.size + position], way)
+      }
+    }
+  }
+
+  prove every way: List<Term> {
+    if meets(way, needs, longest) {
+      any term in way { helps(term, letter, needs) }
+    }
+  } by {
+    some_term_helps(way, needs, letter)
   }
 
   found
@@ -64,6 +136,8 @@ fn balance(needs: Needs, take options: List<Term>, longest: Int) -> List<List<Te
 
 // Of the letters that are out of balance, the one that the fewest options help with.
 fn hardest_letter(needs: Needs, options: [Term]) -> u8? {
+  claim if result is some(letter) { 'a' <= letter <= 'z' and needs[letter - 'a'] != 0 }
+
   unbalanced = "abcdefghijklmnopqrstuvwxyz".bytes.filter(letter => needs[letter - 'a'] != 0)
   unbalanced.min_by(letter => options.count(option => helps(option, letter, needs)))
 }
@@ -73,14 +147,27 @@ fn helps(term: Term, letter: u8, needs: Needs) -> Bool {
 }
 
 fn after(take needs: Needs, term: Term) -> Needs {
+  claim is_after(result, old needs, term)
+
   change = if term.sign == :plus { -1 } else { 1 }
-  for letter in term.thing.name.bytes { needs[letter - 'a'] += change }
+  name = term.thing.name.bytes
+  for at, letter in name {
+    invariant every other: u8 {
+      if 'a' <= other <= 'z' {
+        needs[other - 'a'] == (old needs)[other - 'a'] + change * name[..at].count_of(other)
+      }
+    }
+
+    needs[letter - 'a'] += change
+  }
 
   needs
 }
 
 // With every plus first, no subtraction can come up short.
 fn line_up(terms: [Term], word: Str) -> Card {
+  claim result.word == word and is_part_of(result.rebus.terms, terms)
+
   rebus = Rebus.from_terms(terms.sorted_by(term => term.sign == :minus)) catch _ {
     panic("these terms balance")
   }
