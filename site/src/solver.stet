@@ -1,5 +1,5 @@
-// Finds rebuses, for hints and to notice a dead end. The search only proposes: what it returns is a
-// Card or a Visit, which the rules have checked.
+// Finds rebuses, for hints and to notice a dead end. What the search returns is a Card or a Visit,
+// which the rules have checked. A dead end locks the shelves, so it's also proved to miss nothing.
 import ./card { Card }
 import ./rebus { Rebus, Sign, Term, are_different_things, tally }
 import ./things { Thing }
@@ -37,13 +37,57 @@ pub fn finish(visit: Visit) -> Visit? {
   claim if result is some(done) { done.is_finished() }
   claim if result is some(done) { done.stock == visit.stock and done.words == visit.words }
   claim if result is some(done) { visit.cards.all(card => done.cards.has(card)) }
+  claim (result is not none) == visit.can_finish_with(visit.cards)
+
+  prove every done: Visit {
+    if done.finishes(visit, visit.cards) { shows_a_way(done, visit) }
+  } by {
+    a_finish_shows_a_way(done, visit)
+  }
+
+  search(visit)
+}
+
+fn search(visit: Visit) -> Visit? {
+  claim if result is some(done) { done.finishes(visit, visit.cards) }
+  claim if result is none {
+    every guide: Visit { not shows_a_way(guide, visit) }
+  }
 
   word = visit.words.first_where(word => not visit.is_given(word)) else return visit
   things = visit.things_left()
-  for card in ways(word, things, things.size) {
+  cards = ways(word, things, things.size)
+  prove every guide: Visit {
+    if shows_a_way(guide, visit) {
+      any card in cards { follows(card, guide) }
+    }
+  } by {
+    if guide.cards.first_where(answer => answer.word == word and is_at_hand(answer, visit))
+        is some(answer) {
+      prove is_made_from(answer, things)
+      pigeonhole(answer.rebus.terms, term => term.thing, things)
+      if cards.first_where(card => is_part_of(card.rebus.terms, answer.rebus.terms)) is some(card) {
+        prove follows(card, guide)
+      }
+    }
+  }
+
+  for at, card in cards {
+    invariant every guide: Visit {
+      if shows_a_way(guide, visit) {
+        every tried in cards[..at] { not follows(tried, guide) }
+      }
+    }
+
     var next = copy visit
     next.give(card) catch _ { panic("the card was made from what's left") }
-    if finish(next) is some(done) { return done }
+    prove every guide: Visit {
+      if shows_a_way(guide, visit) and follows(card, guide) { shows_a_way(guide, next) }
+    } by {
+      still_shows_a_way(guide, visit, card, next)
+    }
+
+    if search(next) is some(done) { return done }
   }
 
   none

@@ -44,6 +44,18 @@ pub fn Visit.is_finished(self) -> Bool {
   @words.all(word => @is_given(word))
 }
 
+// Whether there's any way at all to give this room's orders that keeps these cards.
+pub spec fn Visit.can_finish_with(self, kept: [Card]) -> Bool {
+  any done: Visit { done.finishes(self, kept) }
+}
+
+pub spec fn Visit.finishes(self, visit: Visit, kept: [Card]) -> Bool {
+  @stock == visit.stock
+    and @words == visit.words
+    and @is_finished()
+    and every card in kept { @cards.has(card) }
+}
+
 // The card that a line makes when the lid is rattled. That's for the chosen order if it can be,
 // which matters where two orders are anagrams, and otherwise for the first waiting one that it
 // spells.

@@ -36,3 +36,49 @@ proof fn rest_meets(way: [Term], term: Term, needs: Needs, left: Needs, longest:
   claim meets(without_term(way, term), left, longest - 1)
   claim every other in without_term(way, term) { way.has(other) and other.thing != term.thing }
 }
+
+spec fn is_at_hand(card: Card, visit: Visit) -> Bool {
+  every term in card.rebus.terms { visit.has(term.thing) }
+}
+
+// Whether the guide has a card for each order that's waiting, made of things that are still there.
+spec fn shows_a_way(guide: Visit, visit: Visit) -> Bool {
+  every word in visit.words {
+    visit.is_given(word)
+      or any answer in guide.cards { answer.word == word and is_at_hand(answer, visit) }
+  }
+}
+
+// Whether a card is one of the guide's, perhaps in another order or without its padding.
+spec fn follows(card: Card, guide: Visit) -> Bool {
+  any answer in guide.cards {
+    answer.word == card.word and is_part_of(card.rebus.terms, answer.rebus.terms)
+  }
+}
+
+proof fn share_nothing(visit: Visit) {
+  claim every first in visit.cards {
+    every second in visit.cards {
+      every term in first.rebus.terms {
+        first.word == second.word or not second.rebus.uses(term.thing)
+      }
+    }
+  }
+}
+
+proof fn a_finish_shows_a_way(done: Visit, visit: Visit) {
+  require done.finishes(visit, visit.cards)
+  claim shows_a_way(done, visit)
+
+  share_nothing(done)
+}
+
+proof fn still_shows_a_way(guide: Visit, visit: Visit, card: Card, next: Visit) {
+  require shows_a_way(guide, visit) and follows(card, guide)
+  require next.stock == visit.stock
+    and next.words == visit.words
+    and next.cards == visit.cards + [card]
+  claim shows_a_way(guide, next)
+
+  share_nothing(guide)
+}
