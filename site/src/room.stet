@@ -47,6 +47,7 @@ pub fn Room.stocked(place: Place, orders: [Order], decoys: [Thing], box: Int? = 
 // The room as it's found, with no orders given.
 pub fn Room.enter(self) -> Visit {
   claim result.stock == @answer.stock and result.words == @answer.words and result.cards.is_empty()
+  claim result.can_finish_with([])
 
   Visit(@answer.stock, @answer.words)
 }

@@ -48,6 +48,16 @@ pub fn finish(visit: Visit) -> Visit? {
   search(visit)
 }
 
+// A card for an order that leaves enough for the others, or none at a dead end.
+pub fn hint(visit: Visit, word: Str) -> Card? {
+  claim (result is not none) == (visit.words.has(word) and visit.can_finish_with(visit.cards))
+  claim if result is some(card) {
+    card.word == word and visit.can_finish_with(visit.cards + [card])
+  }
+
+  finish(visit)?.card_for(word)
+}
+
 fn search(visit: Visit) -> Visit? {
   claim if result is some(done) { done.finishes(visit, visit.cards) }
   claim if result is none {
@@ -93,10 +103,35 @@ fn search(visit: Visit) -> Visit? {
   none
 }
 
+// Whether the room could be finished after each earlier card, and can't be after this one.
+spec fn is_first_to_strand(visit: Visit, at: Int) -> Bool {
+  require 0 <= at < visit.cards.size
+
+  not visit.can_finish_with(visit.cards[..at + 1])
+    and every end in 1..=at { visit.can_finish_with(visit.cards[..end]) }
+}
+
 // The first order whose card left the room impossible to finish, if any did.
 pub fn wrong_turn(visit: Visit) -> Text? {
+  spec cards = visit.cards
+  claim (result is none) == (cards.is_empty() or visit.can_finish_with(cards))
+  claim if result is some(word) {
+    any at, card in cards { card.word == word and is_first_to_strand(visit, at) }
+  }
+
+  // The shelves lock at a dead end, so the latest card is the one that led there. Then that's the
+  // card that's named, and the room can be finished once it's taken back.
+  claim if result is some(word) and visit.can_finish_with(cards[..cards.size - 1]) {
+    word == cards[cards.size - 1].word
+      and visit.can_finish_with(cards.filter(card => card.word != word))
+  }
+
   var retraced = Visit(visit.stock, visit.words)
-  for card in visit.cards {
+  for at, card in visit.cards {
+    invariant retraced.stock == visit.stock and retraced.words == visit.words
+    invariant retraced.cards == cards[..at]
+    invariant every end in 1..=at { visit.can_finish_with(cards[..end]) }
+
     retraced.give(card) catch _ { panic("these cards were given together before") }
     if finish(retraced) is none { return card.word }
   }

@@ -42,7 +42,7 @@ pub helper game(room: Room) {
   pub live card = @visit.card_for(@word)
 
   // A way to give the chosen order that leaves enough for the others. It's empty at a dead end.
-  pub live plan: List<Term> = solver.finish(@visit)?.card_for(@word)?.rebus.terms else []
+  pub live plan: List<Term> = solver.hint(@visit, @word)?.rebus.terms else []
   pub live hinted: List<Term> = @plan[..min(@hints_taken, @plan.size)]
   pub live wrong_turn = if @plan.is_empty() { solver.wrong_turn(@visit) } else { none }
   pub live is_over = @visit.is_finished() or @wrong_turn is not none

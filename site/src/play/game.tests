@@ -131,6 +131,18 @@ test "a sum that strands another order is pointed out, and can be taken back" {
   expect tab.is_visible("Next order")
 }
 
+test "if a tab missed a dead end and played on, each wrong turn is pointed out in its turn" {
+  tab = open_quietly("/#box-54")
+  saved = `{"cards": {"box-54": ["pot+nest-net=stop"]}}`
+  tab.store(:local, "teapot-rebus", saved, is_heard: false)
+  give(tab, "+star +pen +cat -ant -car")
+
+  tab.click("Take back STOP")
+  expect tab.is_disabled("Add pot")
+  tab.click("Take back STEP")
+  expect tab.is_enabled("Add pot")
+}
+
 test "an order can be given from the keyboard, and the focus stays on the blackboard" {
   tab = open_quietly("/")
   for button in ["Add boat", "Subtract bat", "Add pen", "Rattle the lid"] {
