@@ -32,8 +32,11 @@ const remarks: List<(Text, Text)> = [
 ]
 
 pub fn box(number: Int) -> Room {
+  claim result.box == number and result.orders.size == orders_in_a_box
+
   var luck = random.new(number)
   answers = pick_answers(edit luck)
+  if answers.size != orders_in_a_box { panic("a sum is always left for the last order") }
 
   var lines = copy remarks
   luck.shuffle(edit lines)

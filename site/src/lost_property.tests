@@ -14,6 +14,69 @@ test "every word can be spelled with the school's things" {
   }
 }
 
+// A sum's things and its word, each as a bit, since a box may use each of them only once.
+type Parts = (i128, i128)
+
+fn overlap(a: Parts, b: Parts) -> Bool { (a.0 & b.0) != 0 or (a.1 & b.1) != 0 }
+
+// Whether using up this many things and words could leave none of the sums.
+fn can_all_be_spoiled(sums: [Parts], things: Int, orders: Int) -> Bool {
+  if things < 0 or orders < 0 { return false }
+  sum = sums.last() else return true
+
+  // Sums that have nothing in common each take a thing or a word of their own to spoil.
+  var apart = List<Parts>()
+  for other in sums {
+    if not apart.any(kept => overlap(kept, other)) { apart.push(other) }
+  }
+
+  if apart.size > things + orders { return false }
+  for at in 0..127 {
+    bit = i128(1) << at
+    if (sum.0 & bit) != 0
+        and can_all_be_spoiled(sums.filter(other => (other.0 & bit) == 0), things - 1, orders) {
+      return true
+    }
+
+    if (sum.1 & bit) != 0
+        and can_all_be_spoiled(sums.filter(other => (other.1 & bit) == 0), things, orders - 1) {
+      return true
+    }
+  }
+
+  false
+}
+
+fn shortest_sums() -> List<Parts> {
+  var sums = List<Parts>()
+  for at, word in words.words().list() {
+    for card in solver.ways(word, Thing.all, shortest_answer) {
+      things = card.rebus.terms.map(term => term.thing)
+
+      // The search may pass over a sum that only pads a shorter one, so those aren't counted on.
+      if solver.ways(word, things, shortest_answer - 1).is_empty() {
+        var bits: i128 = 0
+        for thing in things { bits |= i128(1) << Int(thing) }
+        sums.push((bits, i128(1) << at))
+      }
+    }
+  }
+
+  sums.sorted_by(sum => sums.count(other => overlap(sum, other)))
+}
+
+// This covers every box, without stocking any. One that ended an order short would have tried every
+// word, and so have passed over a sum that was still free, which the search is proved not to do.
+test "whatever a box's first orders use up, there's a sum left for its last, and space for it" {
+  earlier = orders_in_a_box - 1
+  sums = shortest_sums()
+  expect not can_all_be_spoiled(sums, earlier * longest_answer, earlier)
+  expect earlier * longest_answer + shortest_answer <= things_in_a_box
+
+  // There's little to spare, which also shows that the check can fail.
+  expect can_all_be_spoiled(sums, earlier * longest_answer + 2, earlier)
+}
+
 // Saved progress names a box by its number, so restocking the boxes would lose that progress.
 test "a box is always stocked the same way" {
   answers = box(1).orders.map(order => order.answer.written()).join(" ")

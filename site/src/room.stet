@@ -27,10 +27,16 @@ pub type Room {
 }
   claim @answer.words == @orders.map(order => order.answer.word)
   claim @answer.is_finished()
+  // No word is asked for twice, so a finished room has as many cards as orders.
+  claim @answer.cards == @orders.map(order => order.answer)
 
 // Stocks a room with the things in its orders' answers and some decoys, jumbled so that the shelves
 // give nothing away. Returns none if the answers can't all be given.
 pub fn Room.stocked(place: Place, orders: [Order], decoys: [Thing], box: Int? = none) -> Room? {
+  claim if result is some(room) {
+    room.place == place and room.box == box and room.orders == orders
+  }
+
   needed = orders.flat_map(order => order.answer.rebus.terms.map(term => term.thing))
   var stock = Thing.all.filter(thing => needed.has(thing) or decoys.has(thing))
   var jumble = random.new(3)
