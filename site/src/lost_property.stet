@@ -5,6 +5,7 @@ import ./card { Card }
 import ./room { Order, Room }
 import ./solver
 import ./things { Thing }
+import ./visit { Visit }
 
 pub const orders_in_a_box = 4
 
@@ -51,6 +52,9 @@ pub fn box(number: Int) -> Room {
 
   Room.stocked(:lost_property, orders, decoys, box: number) else panic("the answers share nothing")
 }
+
+// A room with every thing and every order that a box might have.
+pub fn any_box() -> Visit { Visit(Thing.all, words.words().list().map(word => "{word}")) }
 
 fn pick_answers(edit luck: random.Rng) -> List<Card> {
   var candidates = words.words().list()

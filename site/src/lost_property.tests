@@ -94,6 +94,8 @@ test "the pinned boxes have kept their orders and their stock" {
   visit = box(number).enter()
   stock = visit.stock.map(thing => thing.name).sorted()
   expect "{number}: {visit.words.join(" ")}: {stock.join(" ")}" == line
+  expect visit.words.all(word => any_box().words.has(word))
+  expect visit.stock.all(thing => any_box().has(thing))
 }
 
 test "every word and every thing is in a pinned box, so none can be changed unnoticed" {

@@ -1,4 +1,4 @@
-import test_tabs { wait }
+import test_tabs { BrowserTab, css, wait }
 import ./steps { on_shelves, open_quietly, orders }
 
 with test_tabs
@@ -25,4 +25,85 @@ test "the game goes on when the browser can't save it" {
   steps.give(tab, "+boat -bat +pen")
   steps.give(tab, "+apple +horn -apron")
   expect on_shelves(tab) == "BOOK CANDLE CANE LADDER"
+}
+
+fn open_with_save(address: Str, rooms: Str) -> BrowserTab {
+  tab = open_quietly(address)
+  tab.store(:local, "teapot-rebus", `{"cards": {` + rooms + "}}")
+  tab.reload()
+  tab
+}
+
+fn album(tab: BrowserTab) -> Text {
+  tab.texts(css("main li button")).join(" ").replace("Send ", "")
+}
+
+fn box_link(tab: BrowserTab) -> Text? { tab.attribute(css("nav a:last-child"), "href") }
+
+const box_1 = """
+  "snail+pot-nail=stop", "ship+ant-hat=spin", "tie+car+pen-pan=recite", "ladder+cap+net-candle=depart"
+  """
+
+test "a save from the first release still has all of its cards" {
+  story = """
+    "study": ["boat-bat+pen=open", "apple+horn-apron=help", "cane+ladder-candle=read"],
+    "kitchen": ["brush+cat-hat=scrub", "ham+plate-lamp=heat", "pin+star-pan=stir",
+      "broom+cup-comb=pour"],
+    "nature_room": ["moth+planet-mop-net=halt", "crab+oven+rose-acorn=observe",
+      "nest+skate-snake=test", "nail+tree-tie=learn"],
+    "dormitory": ["ball+pen-bell=nap", "pie+star-tap=rise", "cone+scarf+skate-cake-rat=confess",
+      "map+torch-pot=march"],
+    "hall": ["rat+ship-harp=sit", "candle+ring+sword-crown-ladder=sing", "apple+car-pear=clap",
+      "cone+heart-hat=encore"],
+    "tower": ["acorn+key+star-ant-cake=sorry", "rope+saw+sled-sword=please",
+      "ham+nail+sun-snail=human"]
+    """
+  tab = open_with_save("/", story + `, "box-1": [` + box_1 + "]")
+  expect tab.is_visible("Himself again, very nearly") and tab.is_visible("26 cards")
+  expect box_link(tab) == "#box-2"
+}
+
+test "the album and the count leave out each saved card that breaks a rule" {
+  rooms = """
+    "tower": ["ham+sun+rat-star=human", "acorn+key+star-ant-cake=sorry"],
+    "study": ["coat-cat+pen=open", "bat=tab", "horn+apple-apron=help", "horn+apple-apron=help"],
+    "staff_room": ["boat-bat+pen=open"],
+    "box-01": ["ship+ant-hat=spin"],
+    "box-1": ["rat=art", "snail+pot-nail=stop", "pin+snail-nail=spin"]
+    """
+  tab = open_with_save("/#cards", rooms)
+  expect album(tab) == "HUMAN HELP STOP" and tab.is_visible("3 cards")
+}
+
+test "a box isn't passed over just because four entries are saved for it" {
+  entry = each(`"rubbish"`, `"snail+pot-nail=stop"`)
+  tab = open_with_save("/", `"box-1": [` + List.filled(4, entry).join(",") + "]")
+  expect box_link(tab) == "#box-1"
+}
+
+test "a finished box leads onward, whatever else is saved for it" {
+  // The last two would stand in some other box, and the last has a thing that this one needs.
+  stray = each(`"rubbish"`, `"cake+bat-cat=bake"`, `"hat+rope-pot=hear"`)
+  tab = open_with_save("/#box-1", `"box-1": [` + "{stray}, {box_1}]")
+  tab.click("Onward")
+  expect tab.address() == "/#box-2" and tab.is_visible("4 cards")
+}
+
+test "another box's cards stop counting once the box that they're saved under is opened" {
+  tab = open_with_save("/#box-2", `"box-1": [` + box_1 + `], "box-2": [` + box_1 + "]")
+  tab.click("4 cards")
+  tab.reload()
+  expect album(tab) == "STOP SPIN RECITE DEPART" and box_link(tab) == "#box-2"
+}
+
+test "a tab that missed another's order neither uses its things again nor loses it" {
+  tab = open_quietly("/#tower")
+  tab.click("HUMAN")
+  newer = `{"cards": {"tower": ["acorn+key+star-ant-cake=sorry"], "study": ["boat-bat+pen=open"]}}`
+  tab.store(:local, "teapot-rebus", newer, is_heard: false)
+  steps.give(tab, "+ham +sun +rat -star")
+  expect steps.status(tab) == "Matron has been here already, in another tab."
+  steps.give(tab, "+rope +saw +sled -sword")
+  tab.click("3 cards")
+  expect album(tab) == "SORRY PLEASE OPEN"
 }

@@ -64,3 +64,8 @@ pub fn Room.id(self) -> Text {
 }
 
 pub fn box_id(number: Int) -> Text { "{box_prefix}{number}" }
+
+pub fn box_number(address: Str) -> u32? {
+  digits = try address.strip_prefix(box_prefix)
+  u32.of(try digits.parse_digits(10))
+}

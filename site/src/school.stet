@@ -1,18 +1,16 @@
 // The story, room by room. It's worked out as the page is built, so a wrong answer stops the build.
 import ./card { Card }
 import ./lost_property
-import ./room { Order, Place, Room, box_prefix }
+import ./room { Order, Place, Room, box_number }
 import ./things { Thing }
 
 pub const rooms: List<Room> = [study(), kitchen(), nature_room(), dormitory(), hall(), tower()]
 
 pub fn room_at(address: Str) -> Room? {
-  if address.strip_prefix(box_prefix) is some(digits) {
-    return lost_property.box(try u32.of(try digits.parse_digits(10)))
-  }
-
-  rooms.first_where(room => room.id() == address)
+  if box_number(address) is some(number) { lost_property.box(number) } else { story_room(address) }
 }
+
+pub fn story_room(id: Str) -> Room? { rooms.first_where(room => room.id() == id) }
 
 fn order(answer: Str, plea: Str, thanks: Str) -> Order {
   Order { answer: Card.read(answer) else panic("this answer's sum is wrong"), plea, thanks }

@@ -110,9 +110,24 @@ pub fn Visit.withdraw(edit self, word: Str) {
   @cards.retain(card => card.word != word)
 }
 
+spec fn Visit.allows(self, card: Card) -> Bool {
+  @words.has(card.word)
+    and not @is_given(card.word)
+    and every term in card.rebus.terms { @has(term.thing) }
+}
+
 // Gives each of these written cards that the rules allow, and passes over the rest.
 pub fn Visit.replay(edit self, written_cards: [Text]) {
   claim @stock == old @stock and @words == old @words
+  claim every card in @cards {
+    (old @cards).has(card) or any written in written_cards { Card.read(written) == card }
+  }
+
+  // No card is lost unless it breaks a rule.
+  claim every card in old @cards { @cards.has(card) }
+  claim every written in written_cards {
+    if Card.read(written) is some(card) { @cards.has(card) or not @allows(card) }
+  }
 
   for written in written_cards {
     card = Card.read(written) else continue

@@ -47,6 +47,8 @@ pub helper game(room: Room) {
   pub live wrong_turn = if @plan.is_empty() { solver.wrong_turn(@visit) } else { none }
   pub live is_over = @visit.is_finished() or @wrong_turn is not none
 
+  task tidy_save { progress.tidy(room) }
+
   task forget_hints {
     restart on @plan, @card
 

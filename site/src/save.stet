@@ -1,0 +1,76 @@
+// What's saved, and which of it counts. Cards are replayed through the rules as they're read, so
+// neither another tab nor a save that's edited by hand can use a thing twice.
+import json { Json }
+import ./card { Card }
+import ./lost_property { orders_in_a_box }
+import ./room { Room, box_id, box_number }
+import ./school
+import ./things { Thing }
+import ./visit { Visit }
+
+// The written cards of each room, by its id. They're private, so no screen can read them unchecked.
+pub type Saved { cards: Map<Text, List<Text>> = Map() }
+pub Saved is Json
+
+pub fn Saved.new() -> Saved { Saved {} }
+
+fn Saved.replayed(self, id: Str, take visit: Visit) -> Visit {
+  claim result.stock == old visit.stock and result.words == old visit.words
+
+  if @cards.get(id) is some(written) { visit.replay(written) }
+  visit
+}
+
+pub fn Saved.visit_to(self, room: Room) -> Visit {
+  claim result.stock == room.answer.stock and result.words == room.answer.words
+
+  @replayed(room.id(), room.enter())
+}
+
+// Stocking a box takes a search, which is too slow to do for every saved box as the page opens. So
+// these cards are held to the rules that all boxes share, and `progress.tidy` does the rest.
+fn Saved.cards_in_box(self, number: Int) -> List<Card> {
+  claim result.size <= orders_in_a_box and is_fair(result)
+
+  visit = @replayed(box_id(number), lost_property.any_box())
+  visit.cards[..min(visit.cards.size, orders_in_a_box)]
+}
+
+// Whether no thing is used twice, and no order is given twice.
+spec fn is_fair(cards: [Card]) -> Bool {
+  (every thing: Thing { cards.count(card => card.rebus.uses(thing)) <= 1 })
+    and every word: Text { cards.count(card => card.word == word) <= 1 }
+}
+
+fn Saved.cards_in(self, id: Str) -> List<Card> {
+  claim is_fair(result)
+
+  if box_number(id) is some(number) and box_id(number) == id { return @cards_in_box(number) }
+  room = school.story_room(id) else return []
+  @visit_to(room).cards
+}
+
+pub fn Saved.album(self) -> List<Card> { @cards.keys().flat_map(id => @cards_in(id)) }
+
+// The number of the first box that has fewer cards than orders.
+pub fn Saved.next_box(self) -> Int {
+  claim result >= 1 and @cards_in_box(result).size < orders_in_a_box
+  claim every earlier in 1..result { @cards_in_box(earlier).size == orders_in_a_box }
+
+  var number = 1
+  while @cards_in_box(number).size == orders_in_a_box { number += 1 }
+
+  number
+}
+
+pub fn Saved.record(edit self, room: Room, visit: Visit) {
+  // Playing in one room never costs another its cards.
+  claim every id: Text { id == room.id() or @cards.get(id) == (old @cards).get(id) }
+
+  @cards[room.id()] = visit.cards.map(Card.written)
+}
+
+// Whether anything is saved for the room that its rules refuse.
+pub fn Saved.has_strays(self, room: Room) -> Bool {
+  @cards.get(room.id()) is some(written) and written.size > @visit_to(room).cards.size
+}
