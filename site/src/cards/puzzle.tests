@@ -10,3 +10,20 @@ test "a link can't carry a wrong sum" {
 
 expect jumbled("open") == "enop".bytes
 expect jumbled("act") == "tca".bytes
+
+fn mark(guess: Str) -> Verdict {
+  judge(Card.read("nest+skate-snake=test") else panic("the sum is right"), guess)
+}
+
+test mark {
+  "test"         => :right
+  "TEST"         => :right
+  "\u{a0}Test\t" => :right
+  " STET "       => :anagram
+  "sets"         => :wrong
+  "tests"        => :wrong
+  "tes"          => :wrong
+  "te st"        => :wrong
+  "tést"         => :wrong
+  ""             => :wrong
+}
