@@ -37,3 +37,23 @@ test "the album has a card for each order that stands" {
   tab.click("Name the pictures")
   expect tab.texts(css("figcaption")) == ["PIN", "STAR", "PAN"]
 }
+
+test "the printed album has each card's pictures and signs, and none of the answers" {
+  set_time_limit(120s)
+  tab = open_quietly("/#study")
+  give(tab, "+boat -bat +pen")
+  give(tab, "+horn +apple -apron")
+  tab.click("2 cards")
+  expect tab.screen().contains("OPEN") and tab.screen().contains("HELP")
+
+  tab.click("Print without the answers")
+  tab.set_printing(true)
+
+  // A picture is written as its name in parentheses.
+  expect tab.screen().lines()[1..] == [
+    "Picture cards",
+    "Add and subtract the letters of the pictures' names, and make a word of what's left.",
+    "(boat) − (bat) + (pen) = ?",
+    "(horn) + (apple) − (apron) = ?",
+  ]
+}
