@@ -1,3 +1,6 @@
+import ../solver
+import ../things { Thing }
+
 test "a link that's cut short anywhere holds no card" {
   address = "card-Ym9hdC1iYXQrcGVuPW9wZW4"
   expect card_at(address)?.written() == "boat-bat+pen=open"
@@ -26,4 +29,14 @@ test mark {
   "te st"        => :wrong
   "tést"         => :wrong
   ""             => :wrong
+}
+
+test "a card comes through its link unchanged, whichever things it adds and subtracts" {
+  cards = ["recite", "scrub", "note"].flat_map(word => solver.ways(word, Thing.all, 5))
+  expect cards.size > 20
+  for card in cards { expect card_at(address_of(card)) == card }
+  for thing in Thing.all {
+    card = Card.read("{thing.name}={thing.name}") else panic("a thing spells its own name")
+    expect card_at(address_of(card)) == card
+  }
 }

@@ -1,0 +1,40 @@
+import ./room { Order }
+import ./solver
+
+type Wing = kitchen | tower | box
+
+// A step picks its order, and its way of spelling that, from those that there are.
+data Step { wing: Wing, order: u8, way: u8 }
+
+// Box 1's orders, without the search that would slow each run.
+fn first_box() -> Room {
+  sums = "snail+pot-nail=stop ship+ant-hat=spin tie+car+pen-pan=recite ladder+cap+net-candle=depart"
+  answers = sums.words().list().filter_map(Card.read)
+  orders = answers.map(answer => Order { answer, plea: "", thanks: "" })
+  Room.stocked(:lost_property, orders, [], box: 1) else panic("the answers share nothing")
+}
+
+test "a save that's written and read after every step agrees with play that's never saved" (
+  steps: List<Step>,
+) {
+  rooms = [school.rooms[1], school.rooms[5], first_box()]
+  var visits = rooms.map(room => room.enter()), saved = Saved()
+  for step in steps {
+    edit visit = visits[Int(step.wing)]
+    word = copy visit.words[Int(step.order) % visit.words.size]
+    if visit.is_given(word) {
+      visit.withdraw(word)
+    } else {
+      ways = solver.ways(word, visit.things_left(), visit.stock.size)
+      if not ways.is_empty() { visit.give(ways[Int(step.way) % ways.size]) }
+    }
+
+    saved.record(rooms[Int(step.wing)], visit)
+    saved = json.decode<Saved>(json.encode(saved))
+    expect rooms.map(room => saved.visit_to(room)) == visits
+    expect not rooms.any(room => saved.has_strays(room))
+    expect saved.album().map(Card.written).sorted()
+      == visits.flat_map(played => played.cards.map(Card.written)).sorted()
+    expect saved.next_box() == if visits[Int(Wing.box)].is_finished() { 2 } else { 1 }
+  }
+}
