@@ -58,6 +58,7 @@ pub fn hint(visit: Visit, word: Str) -> Card? {
   finish(visit)?.card_for(word)
 }
 
+// Tries each way to give the first waiting order, and goes on from there.
 fn search(visit: Visit) -> Visit? {
   claim if result is some(done) { done.finishes(visit, visit.cards) }
   claim if result is none {
@@ -67,6 +68,9 @@ fn search(visit: Visit) -> Visit? {
   word = visit.words.first_where(word => not visit.is_given(word)) else return visit
   things = visit.things_left()
   cards = ways(word, things, things.size)
+
+  // However the room might be finished, one of these cards takes no more for this word than that
+  // does.
   prove every guide: Visit {
     if shows_a_way(guide, visit) {
       any card in cards { follows(card, guide) }
@@ -76,9 +80,6 @@ fn search(visit: Visit) -> Visit? {
         is some(answer) {
       prove is_made_from(answer, things)
       pigeonhole(answer.rebus.terms, term => term.thing, things)
-      if cards.first_where(card => is_part_of(card.rebus.terms, answer.rebus.terms)) is some(card) {
-        prove follows(card, guide)
-      }
     }
   }
 
@@ -128,7 +129,6 @@ pub fn wrong_turn(visit: Visit) -> Text? {
 
   var retraced = Visit(visit.stock, visit.words)
   for at, card in visit.cards {
-    invariant retraced.stock == visit.stock and retraced.words == visit.words
     invariant retraced.cards == cards[..at]
     invariant every end in 1..=at { visit.can_finish_with(cards[..end]) }
 
@@ -188,6 +188,8 @@ fn balance(needs: Needs, take options: List<Term>, longest: Int) -> List<List<Te
     needs_left = after(needs, term)
     rests = balance(needs_left, others, longest - 1)
     found.append(rests.map(rest => [term] + rest))
+
+    // A way that has this term is the term and a way to meet what's left.
     prove every way: List<Term> {
       if meets(way, needs, longest) and is_part_of(way, untried) and way.has(term) {
         has_part_of(found, way)
@@ -195,13 +197,13 @@ fn balance(needs: Needs, take options: List<Term>, longest: Int) -> List<List<Te
     } by {
       rest_meets(way, term, needs, needs_left, longest)
       prove is_part_of(without_term(way, term), offered)
-      prove has_part_of(rests, without_term(way, term))
       if rests.find_where(rest => is_part_of(rest, without_term(way, term))) is some(position) {
         prove is_part_of(found[found_before.size + position], way)
       }
     }
   }
 
+  // Every way has one of the helpers, and they've all been tried.
   prove every way: List<Term> {
     if meets(way, needs, longest) {
       any term in way { helps(term, letter, needs) }
