@@ -21,27 +21,41 @@ These are proved for every input, for calls that return. A repeated letter count
 | Rule | Where, in site/src |
 |-|-|
 | Subtraction removes exactly the named letters. It's refused if any is missing, and otherwise allowed. | letters.stet |
-| A line is worked from left to right. It never owes a letter, even for a step, and never has an object twice. Putting an object on the end is refused for no other reason, and a refusal changes nothing. | rebus.stet |
+| A line is worked from left to right. It never owes a letter, even for a step, and never has an object twice. Adding an object, changing its sign or taking it out is refused for no other reason, and a refusal changes nothing. The last object can always be taken out. | rebus.stet |
 | A line becomes a card just when its remainder has precisely the word's letters, in any arrangement. No card has a wrong sum, even one from a link or a save. | card.stet |
+| A line that spells the chosen order gives that one, if it's waiting, even where another is its anagram. Otherwise it gives the first waiting order that it spells, if there is one. No handler gives an order by any other rule. | visit.stet, app.stet |
 | An order is accepted just when it's waiting to be given and all its objects are still in the room. Matron takes those and no others. No object is used for two of a room's orders. | visit.stet |
-| Every room, and every box of lost property, is stocked so that all its orders can be made without reusing an object. | room.stet |
-| When the solver finds a way to finish a room, that way keeps these rules, and the cards that are already made. | solver.stet |
+| The solver finds a way to finish a room whenever there is one, and it keeps the cards that are already made. The room can still be finished after following a hint. | solver.stet |
+| A dead end is reported just when the cards that are made leave no way to finish the room, and it names the first card after which that was so. If the room could be finished before the latest card, then that's the one named, and taking it back ends the dead end. | solver.stet |
+| A letter of the order is marked as found as many times as both the order and the remainder have it. | play/marks.stet |
+| Replaying a room's saved cards makes none up, and passes over one only if it can't be read or breaks a rule. | visit.stet |
+| The cards that count for a room never share an object or an order, and a box has at most four. The next box is the first that has fewer. Saving one room's cards leaves the other rooms' as they were. | save.stet |
+| Once it's trimmed and in lower case, a friend's guess is right just when it's the card's word. Otherwise it's an anagram if it has precisely the letters that the sum leaves, and wrong if it hasn't. The jumbled clue has the word's letters, and doesn't spell it unless they're all alike. | cards/puzzle.stet |
 
-The last two hold because the answers are checked on every call. A room is made only if its answers can all be played, and the same goes for what the solver proposes.
+Two more are proved only because they're checked on every call:
+- Every room and box is stocked so that all its orders can be made without reusing an object. A room is made only if its answers can all be played (room.stet).
+- Every box has four orders. Stocking would panic otherwise (lost_property.stet).
+
+### Where the proofs stop
+
+- No claim says what a view draws, or that a handler passes these rules the right line, order or guess.
+- A tab that missed another's order can play on past a dead end. Taking back the named card may then not be enough, and the next wrong turn is named.
+- Stocking a box is too slow to do for every saved box as the page opens. So the album, the count of cards and the next box replay the story's rooms in full, but replay a box as if it had every object and every word that a box might. If a save is edited by hand to give a box another's cards, they count until that box is opened, which removes them.
 
 ## What's only tested
 
-- That stocking succeeds. That's tested for the story's six rooms, and for a dozen boxes.
-- That the solver finds a way whenever there is one, which the hints and the notice of a dead end rely on. It's compared with trying every sum, on small rooms.
-- That taking an object out of the line is refused only when a later subtraction needs it.
-- That a card survives being saved or put in a link, and how a friend's guess is marked.
+- That stocking succeeds, for the story's six rooms and for 105 boxes. For the other boxes, a test shows that no three orders can use up every sum for a fourth. That the stocking then finds one is argued in that test, and isn't proved.
+- That rooms keep their orders and stock, which saved progress relies on. Those 105 boxes are pinned in pinned_boxes.txt, and have every word and object among them. A save of the whole story is pinned too.
+- That the solver returns, and doesn't panic. It's compared with trying every sum, in every position of the six rooms and of four boxes.
+- That a card survives being saved or put in a link, that a room is replayed from its own saved cards, and that the album has those of every room.
+- That the printed album and a saved picture leave out the answers. The album is read back under Chromium's print styles.
 - What the page draws and what its buttons do. Page tests play the whole story, read back the blackboard and the cards, and try several tabs, damaged saves and a phone's screen.
 
-How the drawings look was judged by eye. No test covers the animation, how the sounds sound, or printing.
+How the drawings look was judged by eye. No test covers the animation, how the sounds sound, that the print dialog opens, or how the cards fall on sheets of paper.
 
 ## The code
 
-In site/src, school.stet has the story, lost_property.stet stocks the boxes, and progress.stet saves the cards. play/ is a room's screen, with its state in game.stet. cards/ has the picture cards, and art/ has the drawings.
+In site/src, school.stet has the story, lost_property.stet stocks the boxes, progress.stet keeps the cards in the browser, and save.stet says which of them count. play/ is a room's screen, with its state in game.stet. cards/ has the picture cards, art/ has the drawings, and proofs/ has the solver's lemmas.
 
 The page uses Stet's look, icons, tabs, dialogs and toasts, and extra/sortable for the letters that a friend rearranges. It leaves out these:
 - extra/sortable for the line, since reordering a line can't change its remainder, and could only get it refused.
