@@ -23,7 +23,7 @@ These are proved for every input, for calls that return. A repeated letter count
 | Subtraction removes exactly the named letters. It's refused if any is missing, and otherwise allowed. | letters.stet |
 | A line is worked from left to right. It never owes a letter, even for a step, and never has an object twice. Adding an object, changing its sign or taking it out is refused for no other reason, and a refusal changes nothing. The last object can always be taken out. | rebus.stet |
 | A line becomes a card just when its remainder has precisely the word's letters, in any arrangement. No card has a wrong sum, even one from a link or a save. | card.stet |
-| A line that spells the chosen order gives that one, if it's waiting, even where another is its anagram. Otherwise it gives the first waiting order that it spells, if there is one. No handler gives an order by any other rule. | visit.stet, app.stet |
+| A line that spells the chosen order gives that one, if it's waiting, even where another is its anagram. Otherwise it gives the first waiting order that it spells, if there is one. No handler passes `progress.give` a card that wasn't chosen so. | visit.stet, app.stet |
 | An order is accepted just when it's waiting to be given and all its objects are still in the room. Matron takes those and no others. No object is used for two of a room's orders. | visit.stet |
 | The solver finds a way to finish a room whenever there is one, and it keeps the cards that are already made. The room can still be finished after following a hint. | solver.stet |
 | A dead end is reported just when the cards that are made leave no way to finish the room, and it names the first card after which that was so. If the room could be finished before the latest card, then that's the one named, and taking it back ends the dead end. | solver.stet |
@@ -38,7 +38,7 @@ Two more are proved only because they're checked on every call:
 
 ### Where the proofs stop
 
-- No claim says what a view draws, or that a handler passes these rules the right line, order or guess.
+- No claim says what a view draws, or that a handler passes these rules the right line, order or guess. The one claim about handlers assumes Stet's experimental model of pages.
 - A tab that missed another's order can play on past a dead end. Taking back the named card may then not be enough, and the next wrong turn is named.
 - Stocking a box is too slow to do for every saved box as the page opens. So the album, the count of cards and the next box replay the story's rooms in full, but replay a box as if it had every object and every word that a box might. If a save is edited by hand to give a box another's cards, they count until that box is opened, which removes them.
 
