@@ -27,6 +27,21 @@ test "the game goes on when the browser can't save it" {
   expect on_shelves(tab) == "BOOK CANDLE CANE LADDER"
 }
 
+// A browser that's killed loses its latest writes to :local, so this undoes them.
+test "cards outlast a crash of the browser" {
+  tab = open_quietly("/")
+  on_disk = Map.of(tab.stored_keys(:local), key => (key, tab.stored(:local, key)))
+  steps.give(tab, "+boat -bat +pen")
+  steps.give(tab, "+apple +horn -apron")
+
+  for key in tab.stored_keys(:local) {
+    tab.store(:local, key, on_disk.get(key) else none, is_heard: false)
+  }
+
+  tab.reload()
+  expect orders(tab) == "OPEN ✓, HELP ✓, READ"
+}
+
 fn open_with_save(address: Str, rooms: Str) -> BrowserTab {
   tab = open_quietly(address)
   tab.store(:local, "teapot-rebus", `{"cards": {` + rooms + "}}")
