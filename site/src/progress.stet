@@ -6,7 +6,11 @@ import ./save { Saved }
 import ./school
 import ./visit { Visit }
 
-live saved = storage.slot("teapot-rebus", Saved())
+// Earlier releases saved here. It's never written, and stands in until this release first saves.
+live saved_earlier = storage.slot("teapot-rebus", Saved())
+
+// Nothing is ever sent, but this is the one area that outlasts a crash of the browser.
+live saved = storage.slot("teapot-rebus", @saved_earlier.value, area: :unsent)
 
 pub live cards = @saved.value.album()
 

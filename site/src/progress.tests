@@ -1,4 +1,4 @@
-import test_tabs { BrowserTab, css, wait }
+import test_tabs { BrowserTab, TabStorageArea, css, wait }
 import ./steps { on_shelves, open_quietly, orders }
 
 with test_tabs
@@ -6,14 +6,14 @@ with test_tabs
 test "a save that's edited by hand can't use a thing twice, or give a wrong sum" {
   tab = open_quietly("/#tower")
   written = `["ham+sun+rat-star=human", "acorn+key+star-ant-cake=sorry", "rope=please"]`
-  tab.store(:local, "teapot-rebus", `{"cards": {"tower": ` + written + "}}")
+  tab.store(:unsent, "teapot-rebus", `{"cards": {"tower": ` + written + "}}")
   wait(1s)
   expect orders(tab) == "SORRY, PLEASE, HUMAN ✓"
 }
 
 test "a save that can't be read starts the game afresh" {
   tab = open_quietly("/")
-  tab.store(:local, "teapot-rebus", "tea leaves")
+  tab.store(:unsent, "teapot-rebus", "tea leaves")
   tab.reload()
   steps.give(tab, "+boat -bat +pen")
   expect orders(tab) == "OPEN ✓, HELP, READ"
@@ -42,9 +42,9 @@ test "cards outlast a crash of the browser" {
   expect orders(tab) == "OPEN ✓, HELP ✓, READ"
 }
 
-fn open_with_save(address: Str, rooms: Str) -> BrowserTab {
+fn open_with_save(address: Str, rooms: Str, area: TabStorageArea = :unsent) -> BrowserTab {
   tab = open_quietly(address)
-  tab.store(:local, "teapot-rebus", `{"cards": {` + rooms + "}}")
+  tab.store(area, "teapot-rebus", `{"cards": {` + rooms + "}}")
   tab.reload()
   tab
 }
@@ -73,9 +73,15 @@ test "a save from the first release still has all of its cards" {
     "tower": ["acorn+key+star-ant-cake=sorry", "rope+saw+sled-sword=please",
       "ham+nail+sun-snail=human"]
     """
-  tab = open_with_save("/", story + `, "box-1": [` + box_1 + "]")
+  tab = open_with_save("/", story + `, "box-1": [` + box_1 + "]", area: :local)
   expect tab.is_visible("Himself again, very nearly") and tab.is_visible("26 cards")
   expect box_link(tab) == "#box-2"
+
+  // The first change keeps the rest of them, and the old save doesn't undo it.
+  tab.visit("/#study")
+  tab.click("Take it back")
+  tab.reload()
+  expect orders(tab) == "OPEN ✓, HELP ✓, READ" and tab.is_visible("25 cards")
 }
 
 test "the album and the count leave out each saved card that breaks a rule" {
@@ -115,7 +121,7 @@ test "a tab that missed another's order neither uses its things again nor loses 
   tab = open_quietly("/#tower")
   tab.click("HUMAN")
   newer = `{"cards": {"tower": ["acorn+key+star-ant-cake=sorry"], "study": ["boat-bat+pen=open"]}}`
-  tab.store(:local, "teapot-rebus", newer, is_heard: false)
+  tab.store(:unsent, "teapot-rebus", newer, is_heard: false)
   steps.give(tab, "+ham +sun +rat -star")
   expect steps.status(tab) == "Matron has been here already, in another tab."
   steps.give(tab, "+rope +saw +sled -sword")

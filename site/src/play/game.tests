@@ -134,7 +134,7 @@ test "a sum that strands another order is pointed out, and can be taken back" {
 test "if a tab missed a dead end and played on, each wrong turn is pointed out in its turn" {
   tab = open_quietly("/#box-54")
   saved = `{"cards": {"box-54": ["pot+nest-net=stop"]}}`
-  tab.store(:local, "teapot-rebus", saved, is_heard: false)
+  tab.store(:unsent, "teapot-rebus", saved, is_heard: false)
   give(tab, "+star +pen +cat -ant -car")
 
   tab.click("Take back STOP")
