@@ -128,3 +128,11 @@ test "a tab that missed another's order neither uses its things again nor loses 
   tab.click("3 cards")
   expect album(tab) == "SORRY PLEASE OPEN"
 }
+
+test "a tab that missed a better sum for an order doesn't take that one back" {
+  tab = open_with_save("/#tower", `"tower": ["ham+sun+rat-star=human"]`)
+  newer = `{"cards": {"tower": ["ham+nail+sun-snail=human"]}}`
+  tab.store(:unsent, "teapot-rebus", newer, is_heard: false)
+  tab.click("Take back HUMAN")
+  expect orders(tab) == "SORRY, PLEASE, HUMAN ✓" and tab.is_enabled("Add star")
+}
