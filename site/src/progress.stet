@@ -38,10 +38,10 @@ pub fn give(room: Room, card: Card) {
   })
 }
 
-pub fn withdraw(room: Room, word: Str) {
+pub fn withdraw(room: Room, card: Card) {
   @saved.change(saved => {
     var visit = saved.visit_to(room)
-    visit.withdraw(word)
+    visit.withdraw(card)
     saved.record(room, visit)
   })
 }

@@ -22,8 +22,8 @@ test "a save that's written and read after every step agrees with play that's ne
   for step in steps {
     edit visit = visits[Int(step.wing)]
     word = copy visit.words[Int(step.order) % visit.words.size]
-    if visit.is_given(word) {
-      visit.withdraw(word)
+    if visit.card_for(word) is some(card) {
+      visit.withdraw(card)
     } else {
       ways = solver.ways(word, visit.things_left(), visit.stock.size)
       if not ways.is_empty() { visit.give(ways[Int(step.way) % ways.size]) }

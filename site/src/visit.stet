@@ -102,12 +102,14 @@ pub fn Visit.give(edit self, card: Card) {
   @cards.push(card)
 }
 
-// Withdraws an order, and has Matron bring its things back.
-pub fn Visit.withdraw(edit self, word: Str) {
+// Takes a card back, and has Matron return its things.
+pub fn Visit.withdraw(edit self, unwanted: Card) {
   claim @stock == old @stock and @words == old @words
-  claim @cards == (old @cards).filter(card => card.word != word)
 
-  @cards.retain(card => card.word != word)
+  // No other card is lost, not even another sum for the same order.
+  claim @cards == (old @cards).filter(card => card != unwanted)
+
+  @cards.retain(card => card.word != unwanted.word)
 }
 
 spec fn Visit.allows(self, card: Card) -> Bool {

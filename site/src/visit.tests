@@ -13,7 +13,7 @@ test "used things are carried away, and come back if the order is withdrawn" {
   visit.give(card("coat-cat+net=note"))
   expect visit.things_left().is_empty() and visit.is_finished()
 
-  visit.withdraw("open")
+  visit.withdraw(card("boat-bat+pen=open"))
   expect visit.things_left() == [:boat, :bat, :pen]
   expect visit.words_left() == ["open"]
 }

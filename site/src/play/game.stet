@@ -131,7 +131,7 @@ pub helper game(room: Room) {
   }
 
   pub fn withdraw(given: Str) {
-    progress.withdraw(room, given)
+    progress.withdraw(room, @visit.card_for(given) else panic("its card is on show"))
     @tray = none
     choose(given)
   }
