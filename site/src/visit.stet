@@ -109,7 +109,7 @@ pub fn Visit.withdraw(edit self, unwanted: Card) {
   // No other card is lost, not even another sum for the same order.
   claim @cards == (old @cards).filter(card => card != unwanted)
 
-  @cards.retain(card => card.word != unwanted.word)
+  @cards.retain(card => card != unwanted)
 }
 
 spec fn Visit.allows(self, card: Card) -> Bool {
