@@ -39,6 +39,15 @@ test "pressing a thing again puts it back, or changes its sign" {
   expect line(tab) == "BOAT−BAT"
 }
 
+test "a refusal is explained even while a given order's card is on the blackboard" {
+  tab = open_quietly("/")
+  give(tab, "+boat -bat +pen")
+  line_up(tab, "+apple +horn -apron")
+  tab.click("OPEN ✓")
+  tab.click("Add horn")
+  expect status(tab) == "The HORN has to stay. To subtract APRON, you'd be short of R, O and N."
+}
+
 test "an order's things stay away after a reload, until it's taken back" {
   tab = open_quietly("/")
   give(tab, "+boat -bat +pen")
