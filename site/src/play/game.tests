@@ -1,5 +1,6 @@
-import test_tabs { css, wait }
+import test_tabs { BrowserTab, css, wait }
 import ../art/pictures { picture_of }
+import ../rebus { Sign }
 import ../steps { give, line, line_up, on_shelves, open_quietly, orders, status }
 
 with test_tabs
@@ -46,6 +47,43 @@ test "a refusal is explained even while a given order's card is on the blackboar
   tab.click("OPEN ✓")
   tab.click("Add horn")
   expect status(tab) == "The HORN has to stay. To subtract APRON, you'd be short of R, O and N."
+}
+
+// A press picks its thing from those that HELP is made of.
+type Move = look_at(order: u8) | press(sign: Sign, thing: u8)
+
+test "whichever order is chosen, a press on the shelves shows the line, and why if it's refused" (
+  moves: List<Move>,
+) {
+  set_time_limit(120s)
+  tab = open_quietly("/")
+  give(tab, "+boat -bat +pen")
+
+  things: List<Thing> = [:apple, :horn, :apron]
+  var expected = Rebus()
+  for move in moves {
+    match move {
+      :look_at(order) => tab.click(["OPEN ✓", "HELP", "READ"][order % 3])
+      :press(sign, thing) =>
+        check_press(tab, Term { sign, thing: things[thing % 3] }, edit expected)
+    }
+  }
+}
+
+fn check_press(tab: BrowserTab, term: Term, edit expected: Rebus) {
+  var reason: Text? = none
+  {
+    if expected.terms.has(term) { expected.remove(term.thing) } else { expected.put_last(term) }
+  } catch refusal {
+    reason = wording.explain(refusal)
+  }
+
+  tab.click("{if term.sign == :plus { "Add" } else { "Subtract" }} {term.thing.name}")
+  expect tab.count(css(".line")) == 1
+  expect tab.texts(css(".line .name")).map(name => name.replace(" ", "").lower_ascii())
+    == expected.terms.map(kept => "{kept.thing.name}")
+  expect tab.is_visible(css(".objection")) == (reason is not none)
+  if reason is some(words) { expect status(tab).ends_with(words) }
 }
 
 test "an order's things stay away after a reload, until it's taken back" {
