@@ -88,8 +88,9 @@ pub helper game(room: Room) {
 
   // Puts a thing at the end of the line, or takes it out if it's there with this sign already.
   pub fn toggle(term: Term) {
-    if @line.terms.has(term) { return take_out(term.thing) }
+    // A given order's card hides the line, and any objection to it.
     if @card is not none { move_on() }
+    if @line.terms.has(term) { return take_out(term.thing) }
 
     @line.put_last(term) catch refusal { return refuse(wording.explain(refusal)) }
     rattle(:rattle)

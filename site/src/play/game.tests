@@ -53,7 +53,7 @@ test "a refusal is explained even while a given order's card is on the blackboar
 type Move = look_at(order: u8) | press(sign: Sign, thing: u8)
 
 test "whichever order is chosen, a press on the shelves shows the line, and why if it's refused" (
-  moves: List<Move>,
+  moves: [Move; 8],
 ) {
   set_time_limit(120s)
   tab = open_quietly("/")
