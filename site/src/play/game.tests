@@ -199,6 +199,15 @@ test "an order can be given from the keyboard, and the focus stays on the blackb
   expect orders(tab) == "OPEN ✓, HELP, READ" and tab.is_focused(css("[role=tabpanel]"))
 }
 
+test "in a narrow window, the blackboard doesn't hide the thing that has the focus" {
+  set_time_limit(120s)
+  tab = open_quietly("/#hall")
+  tab.resize(390, 700)
+  tab.press_in("Subtract car", "tab")
+  expect tab.is_focused("Add cone")
+  expect not tab.bounding_box("Add cone").overlaps(tab.bounding_box(css(".easel")))
+}
+
 test "a thing has its own picture on the shelf, the blackboard, the tray and the card" {
   tab = open_quietly("/")
   wings = picture_of(:bat)[0].path
