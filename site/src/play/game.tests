@@ -1,4 +1,4 @@
-import test_tabs { BrowserTab, css, wait }
+import test_tabs { BoundingBox, BrowserTab, css, wait }
 import ../art/pictures { picture_of }
 import ../rebus { Sign }
 import ../steps { give, line, line_up, on_shelves, open_quietly, orders, status }
@@ -206,6 +206,26 @@ test "in a narrow window, the blackboard doesn't hide the thing that has the foc
   tab.press_in("Subtract car", "tab")
   expect tab.is_focused("Add cone")
   expect not tab.bounding_box("Add cone").overlaps(tab.bounding_box(css(".easel")))
+}
+
+test "Tab shows each of the shelves' buttons, whatever the window and however long the line" {
+  set_time_limit(120s)
+  tab = open_quietly("/#hall")
+  things = on_shelves(tab).lower_ascii()
+  for thing in things.words().list()[..each(0, 15)] { tab.click("Add {thing}") }
+
+  // The objection lists every spare letter, which makes the blackboard as tall as it gets.
+  tab.click("Rattle the lid")
+  (width, height) = each((320, 600), (390, 800), (760, 600), (640, 400), (1280, 800))
+  tab.resize(width, height)
+
+  window = BoundingBox { x: 0.0, y: 0.0, width: F64(width), height: F64(height) }
+  tab.focus("How to play")
+  for _ in 0..30 {
+    tab.press("tab")
+    button = tab.bounding_box(css(".shelf :focus"))
+    expect button.overlaps(window) and not button.overlaps(tab.bounding_box(css(".easel")))
+  }
 }
 
 test "a thing has its own picture on the shelf, the blackboard, the tray and the card" {
