@@ -46,7 +46,10 @@
   .easel { padding-block: 6px }
 }
 
-/* On a phone, the sum stays in sight while the shelves scroll. */
+/* On a phone, the sum stays in sight while the shelves scroll. Its height varies, so it always
+   leaves space for a shelf above it, and the keyboard's focus is scrolled into that space. */
 @media (max-width: 760px) and (min-height: 600px) {
-  .easel { position: sticky; bottom: 0; z-index: 3 }
+  .room { --tallest-easel: calc(100dvh - 160px) }
+  .easel { position: sticky; bottom: 0; z-index: 3; max-height: var(--tallest-easel); overflow-y: auto }
+  .stage :global(button) { scroll-margin-bottom: calc(var(--tallest-easel) + 8px) }
 }
