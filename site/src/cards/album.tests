@@ -57,3 +57,13 @@ test "the printed album has each card's pictures and signs, and none of the answ
     "(horn) + (apple) − (apron) = ?",
   ]
 }
+
+test "a card of fourteen things is printed whole on A4 paper" {
+  set_time_limit(120s)
+  tab = open_quietly("/#box-68")
+  give(tab, "+star +apron +tree +moth +cone +cap +pin -rat -horn -mop -cat -pen -cane -pie")
+  tab.click("1 card")
+  tab.set_printing(true)
+  tab.resize(718, 1047)
+  expect tab.count(css(".face figure")) == 14 and not tab.overflows_horizontally(css(".face"))
+}
