@@ -1,5 +1,6 @@
 import test_tabs { BrowserTab, css, open_tab }
 import ../steps { orders, status }
+import ../things { Thing }
 
 with test_tabs
 
@@ -38,4 +39,18 @@ test "clues name the pictures and then show the letters, but not on the next car
 test "a damaged link says so" {
   tab = open_tab("/#card-Ym9hdC1iYXQr")
   expect tab.is_visible("Someone has spilled tea on this card")
+}
+
+test "a card of any length that a room allows shows all of its sum at once, at any width" {
+  set_time_limit(120s)
+  tab = open_tab(open_card)
+  tab.resize(each(320, 480, 718, 1280), 800)
+  for size in 1..=15 {
+    names = Thing.all[..size].map(thing => thing.name)
+    card = Card.read("{names.join("+")}={names.join("")}") else panic("nothing is subtracted")
+    tab.visit("/#{puzzle.address_of(card)}")
+    tab.click("Name the pictures")
+    expect tab.count(css("figcaption")) == size
+    expect not tab.overflows_horizontally(css("html, .face"))
+  }
 }
