@@ -1,4 +1,6 @@
-import test_tabs { css, open_tab }
+import json
+import test_tabs { BrowserTab, css, open_tab }
+import ./save { Saved }
 import ./steps { give, line, on_shelves, open_quietly, orders, status }
 
 with test_tabs
@@ -70,6 +72,33 @@ test "the ending can't be reached early, and a wrong address leads back" {
   )
   tab.click("Back to the headmaster")
   expect orders(tab) == "OPEN, HELP, READ"
+}
+
+test "going back to the front page after taking an order back leads to that order's room" {
+  tab = open_with_story("/", rooms_finished: 6)
+  tab.click("Study, 3 of 3 orders given")
+  tab.click("Take it back")
+  tab.back()
+  expect tab.address() == "/" and orders(tab) == "OPEN ✓, HELP ✓, READ"
+
+  give(tab, "+cane +ladder -candle")
+  expect orders(tab) == "OPEN ✓, HELP ✓, READ ✓"
+}
+
+test "Lost Property can be reached from a mistyped box" {
+  tab = open_quietly("/#box-l2")
+  tab.click(css("nav a:last-child"))
+  expect tab.address() == "/#box-1"
+}
+
+fn open_with_story(address: Str, rooms_finished: Int = 0) -> BrowserTab {
+  var saved = Saved()
+  for room in school.rooms[..rooms_finished] { saved.record(room, room.answer) }
+
+  tab = open_quietly(address)
+  tab.store(:unsent, "teapot-rebus", json.encode(saved))
+  tab.reload()
+  tab
 }
 
 test "following the hints empties a box of lost property, and leads to the next" {
