@@ -1,5 +1,5 @@
 import json
-import test_tabs { BrowserTab, css, open_tab }
+import test_tabs { BrowserTab, css, open_tab, wait }
 import ./save { Saved }
 import ./steps { give, line, on_shelves, open_quietly, orders, status }
 
@@ -75,7 +75,7 @@ test "the ending can't be reached early, and a wrong address leads back" {
 }
 
 test "going back to the front page after taking an order back leads to that order's room" {
-  tab = open_with_story("/", rooms_finished: 6)
+  tab = open_with_story("/", 6)
   tab.click("Study, 3 of 3 orders given")
   tab.click("Take it back")
   tab.back()
@@ -91,12 +91,40 @@ test "Lost Property can be reached from a mistyped box" {
   expect tab.address() == "/#box-1"
 }
 
-fn open_with_story(address: Str, rooms_finished: Int = 0) -> BrowserTab {
+test "the front page and every link lead to a real screen, however the story's progress changes" {
+  set_time_limit(120s)
+  address = each("/", "/#ending", "/#tower", "/#cards", "/#card-", "/#box-", "/#box-4294967296")
+  tab = open_with_story(address, each(0, 6))
+  save_story(tab, each(0, 6))
+  wait(1s)
+  if address == "/" { expect not tab.is_visible("Out of bounds") }
+  if address == "/#box-" { expect tab.is_visible("Out of bounds") }
+
+  var links = List<Text>()
+  for parent in ["nav", "header >", "main"] {
+    for nth in 1..=tab.count(css("{parent} a")) {
+      link = css("{parent} a:nth-of-type({nth})")
+      links.push(tab.attribute(link, "href") else panic("a link has an address"))
+    }
+  }
+
+  expect links.size == tab.count(css("a"))
+  for link in links {
+    tab.visit("/{link}")
+    expect not tab.is_visible("Out of bounds")
+  }
+}
+
+fn save_story(tab: BrowserTab, rooms_finished: Int) {
   var saved = Saved()
   for room in school.rooms[..rooms_finished] { saved.record(room, room.answer) }
 
-  tab = open_quietly(address)
   tab.store(:unsent, "teapot-rebus", json.encode(saved))
+}
+
+fn open_with_story(address: Str, rooms_finished: Int) -> BrowserTab {
+  tab = open_quietly(address)
+  save_story(tab, rooms_finished)
   tab.reload()
   tab
 }
