@@ -23,6 +23,13 @@ view Page() {
 
   live address = if router.fragment().is_empty() { @home } else { router.fragment() }
 
+  // Taking an order back closes the ending again.
+  task leave_ending {
+    run while @home == "ending" and progress.next_stop() != "ending"
+
+    @home = progress.next_stop()
+  }
+
   <div class="light school">
     <Masthead address={@address}/>
     <Screen key={@address} address={@address}/>

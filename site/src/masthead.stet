@@ -2,7 +2,7 @@
 import icons { Icon }
 import ./help { HelpDialog }
 import ./progress
-import ./room { Place, Room, box_prefix }
+import ./room { Place, Room, box_number }
 import ./school
 import ./sound
 
@@ -60,7 +60,7 @@ view RoomLink(room: Room, is_current: Bool) {
 }
 
 view BoxLink(address: Str) {
-  live is_current = address.starts_with(box_prefix)
+  live is_current = box_number(address) is not none
   live box: Text = if @is_current { address } else { progress.next_box() }
 
   <a id={if @is_current { "current-room" }} href="#{@box}" aria-current={if @is_current { "page" }}>

@@ -4,7 +4,7 @@ import ./card { Card }
 import ./things { Thing }
 import ./visit { Visit }
 
-pub const box_prefix = "box-"
+const box_prefix = "box-"
 
 pub table Place | title: Str {
   study         | "Study"
