@@ -164,6 +164,13 @@ test "hints point out one thing at a time, and start again for the next order" {
   expect tab.count(css(".hinted")) == 0
 }
 
+test "an order that one thing spells is counted in the singular" {
+  tab = open_quietly("/#box-33")
+  expect status(tab) == "Leave just the letters of ACT, in any arrangement. 1 object will do it."
+  tab.click("Hint")
+  expect status(tab) == "He rattles at 1 of 1 object: + CAT"
+}
+
 test "a sum that strands another order is pointed out, and can be taken back" {
   tab = open_quietly("/#tower")
   give(tab, "+rope +saw +sled -sword")
