@@ -59,17 +59,18 @@ view Working(game: game) {
 
 fn advice(game: game) -> Text {
   order = capitals(game.word)
+  objects = game.plan.size.with_noun("object", "objects")
   if game.line.spells(game.word) { return "That's {order} to the letter. Rattle the lid!" }
   if not game.hinted.is_empty() {
     terms = game.hinted.map(term => "{symbol(term.sign)} {capitals(term.thing.name)}")
-    return "He rattles at {terms.size} of {game.plan.size} objects: {terms.join(" ")}"
+    return "He rattles at {terms.size} of {objects}: {terms.join(" ")}"
   }
 
   if game.place == :study and game.word == "open" {
     return "To spell OPEN, add the BOAT, subtract the BAT, and add the PEN."
   }
 
-  "Leave just the letters of {order}, in any arrangement. {game.plan.size} objects will do it."
+  "Leave just the letters of {order}, in any arrangement. {objects} will do it."
 }
 
 view Line(game: game) {
