@@ -63,6 +63,13 @@ pub fn Room.id(self) -> Text {
   if @box is some(number) { box_id(number) } else { @place.name }
 }
 
+// Two rooms never share a save.
+pub proof fn ids_differ(first: Room, second: Room) {
+  claim if first.id() == second.id() {
+    first.box == second.box and (first.box is not none or first.place == second.place)
+  }
+}
+
 pub fn box_id(number: Int) -> Text { "{box_prefix}{number}" }
 
 pub fn box_number(address: Str) -> u32? {

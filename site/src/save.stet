@@ -24,6 +24,16 @@ fn Saved.replayed(self, id: Str, take visit: Visit) -> Visit {
 pub fn Saved.visit_to(self, room: Room) -> Visit {
   claim result.stock == room.answer.stock and result.words == room.answer.words
 
+  // The room has just its own saved cards, and loses none that the rules allow.
+  spec saved = @cards.get(room.id()) else []
+  claim every card in result.cards {
+    any written in saved { Card.read(written) == card }
+  }
+
+  claim every written in saved {
+    if Card.read(written) is some(card) { result.cards.has(card) or not result.allows(card) }
+  }
+
   @replayed(room.id(), room.enter())
 }
 
@@ -64,6 +74,8 @@ pub fn Saved.next_box(self) -> Int {
 }
 
 pub fn Saved.record(edit self, room: Room, visit: Visit) {
+  claim @cards.get(room.id()) == visit.cards.map(Card.written)
+
   // Playing in one room never costs another its cards.
   claim every id: Text { id == room.id() or @cards.get(id) == (old @cards).get(id) }
 

@@ -112,7 +112,7 @@ pub fn Visit.withdraw(edit self, unwanted: Card) {
   @cards.retain(card => card != unwanted)
 }
 
-spec fn Visit.allows(self, card: Card) -> Bool {
+pub spec fn Visit.allows(self, card: Card) -> Bool {
   @words.has(card.word)
     and not @is_given(card.word)
     and every term in card.rebus.terms { @has(term.thing) }
