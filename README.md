@@ -5,7 +5,7 @@ The headmaster has become a teapot, and can only give orders by rattling his lid
 - The story has 22 orders in six rooms. Lost Property has as many more as you like, in numbered boxes that are the same for everyone.
 - **Hint** points out one object at a time. If a right sum uses up something that another order needs, the page says so, and you can take it back.
 - Each solved rebus becomes a picture card. Send its link for a friend to decode, save it as an SVG picture, or print them all. Taking an order back removes its card, but links that you've sent still work.
-- Progress is kept in the browser, and there's no server. A link holds its card's answer, encoded but not secret.
+- Cards are kept in the browser, where they outlast a crash, and there's no server. A link holds its card's answer, encoded but not secret.
 
 It's written in Stet, whose pages are experimental, and it has been tried only in Chromium. The commands need Node 22.15 or later, and some tests need Chromium.
 
@@ -14,6 +14,16 @@ It's written in Stet, whose pages are experimental, and it has been tried only i
     stet test
     stet release        # writes the site to site/dist, which works in any folder
 
+## Questions for the owner
+
+The spec is silent on each of these.
+
+- **Should a card outlast its order?** Taking an order back deletes its card at once, and a dead end can only be left that way. The album could keep every right sum instead.
+- **Should an unfinished line be kept?** It goes on a reload or on leaving the room, and another tab's order can wipe it. It could be saved for each room.
+- **Should the player be told when saved cards are set aside?** A save that can't be read is passed over silently, though the browser keeps a copy. Opening a box deletes any cards saved for it that don't fit its stock, so restocking the boxes would cost players their cards. The page could say so, and keep them in the album.
+- **Should a box allow a sum of one object?** About one in forty, such as box 33, asks for ACT and has a CAT. Ruling that out would restock those boxes.
+- **Should a tab that missed a dead end be refused its next order?** The order is accepted, so there may be two cards to take back. Refusing it would throw away a right sum.
+
 ## The rules, and what's proved
 
 These are proved for every input, for calls that return. A repeated letter counts each time.
@@ -21,15 +31,15 @@ These are proved for every input, for calls that return. A repeated letter count
 | Rule | Where, in site/src |
 |-|-|
 | Subtraction removes exactly the named letters. It's refused if any is missing, and otherwise allowed. | letters.stet |
-| A line is worked from left to right. It never owes a letter, even for a step, and never has an object twice. Adding an object, changing its sign or taking it out is refused for no other reason, and a refusal changes nothing. The last object can always be taken out. | rebus.stet |
+| A line is worked from left to right. It never owes a letter, even for a step, and never has an object twice. Adding an object, changing its sign (which moves it to the end) or taking it out is refused for no other reason, and a refusal changes nothing. The last object can always be taken out. | rebus.stet |
 | A line becomes a card just when its remainder has precisely the word's letters, in any arrangement. No card has a wrong sum, even one from a link or a save. | card.stet |
 | A line that spells the chosen order gives that one, if it's waiting, even where another is its anagram. Otherwise it gives the first waiting order that it spells, if there is one. No handler passes `progress.give` a card that wasn't chosen so. | visit.stet, app.stet |
-| An order is accepted just when it's waiting to be given and all its objects are still in the room. Matron takes those and no others. No object is used for two of a room's orders. | visit.stet |
+| An order is accepted just when it's waiting to be given and all its objects are still in the room. Matron takes those and no others. No object is used for two of a room's orders. Taking a card back removes that card and no other, not even another sum for the same order. | visit.stet |
 | The solver finds a way to finish a room whenever there is one, and it keeps the cards that are already made. The room can still be finished after following a hint. | solver.stet |
 | A dead end is reported just when the cards that are made leave no way to finish the room, and it names the first card after which that was so. If the room could be finished before the latest card, then that's the one named, and taking it back ends the dead end. | solver.stet |
 | A letter of the order is marked as found as many times as both the order and the remainder have it. | play/marks.stet |
-| Replaying a room's saved cards makes none up, and passes over one only if it can't be read or breaks a rule. | visit.stet |
-| The cards that count for a room never share an object or an order, and a box has at most four. The next box is the first that has fewer. Saving one room's cards leaves the other rooms' as they were. | save.stet |
+| A room is replayed from its own saved cards. That makes none up, and passes over one only if it can't be read or breaks a rule. | visit.stet, save.stet |
+| The cards that count for a room never share an object or an order, and a box has at most four. The next box is the first that has fewer. Saving a room records all its cards, and leaves the other rooms' as they were. No two rooms share a save. | save.stet, room.stet |
 | Once it's trimmed and in lower case, a friend's guess is right just when it's the card's word. Otherwise it's an anagram if it has precisely the letters that the sum leaves, and wrong if it hasn't. The jumbled clue has the word's letters, and doesn't spell it unless they're all alike. | cards/puzzle.stet |
 
 Two more are proved only because they're checked on every call:
@@ -47,15 +57,19 @@ Two more are proved only because they're checked on every call:
 - That stocking succeeds, for the story's six rooms and for 105 boxes. For the other boxes, a test shows that no three orders can use up every sum for a fourth. That the stocking then finds one is argued in that test, and isn't proved.
 - That rooms keep their orders and stock, which saved progress relies on. Those 105 boxes are pinned in pinned_boxes.txt, and have every word and object among them. A save of the whole story is pinned too.
 - That the solver returns, and doesn't panic. It's compared with trying every sum, in every position of the six rooms and of four boxes.
-- That a card survives being saved or put in a link, that a room is replayed from its own saved cards, and that the album has those of every room.
+- That a card survives being saved or put in a link, and that the album has those of every room.
+- That cards outlast a crash, which a test imitates by undoing the browser's ordinary writes, and that a save from an earlier release is carried over.
 - That the printed album and a saved picture leave out the answers. The album is read back under Chromium's print styles.
 - What the page draws and what its buttons do. Page tests play the whole story, read back the blackboard and the cards, and try several tabs, damaged saves and a phone's screen.
+- That a card of up to 15 objects shows its whole sum, that the blackboard doesn't cover the shelf button that Tab reaches, and that the page's own links lead to real screens.
 
 How the drawings look was judged by eye. No test covers the animation, how the sounds sound, that the print dialog opens, or how the cards fall on sheets of paper.
 
 ## The code
 
 In site/src, school.stet has the story, lost_property.stet stocks the boxes, progress.stet keeps the cards in the browser, and save.stet says which of them count. play/ is a room's screen, with its state in game.stet. cards/ has the picture cards, art/ has the drawings, and proofs/ has the solver's lemmas.
+
+Cards are saved in the storage area `:unsent`. Earlier releases used `:local`, which stands in while there's no readable save in `:unsent`, and is never written. So one of those releases won't show the cards made since, and this one ignores what it saves from then on.
 
 The page uses Stet's look, icons, tabs, dialogs and toasts, and extra/sortable for the letters that a friend rearranges. It leaves out these:
 - extra/sortable for the line, since reordering a line can't change its remainder, and could only get it refused.

@@ -6,7 +6,7 @@ import ./save { Saved }
 import ./school
 import ./visit { Visit }
 
-// Earlier releases saved here. It's never written, and stands in until this release first saves.
+// Earlier releases saved here. It's never written, and stands in while there's no newer save.
 live saved_earlier = storage.slot("teapot-rebus", Saved())
 
 // Nothing is ever sent, but this is the one area that outlasts a crash of the browser.
