@@ -14,15 +14,30 @@ It's written in Stet, whose pages are experimental, and it has been tried only i
     stet test
     stet release        # writes the site to site/dist, which works in any folder
 
-## Questions for the owner
+## Rules that the owner has settled
 
-The spec is silent on each of these.
+- A card lasts only as long as its order. Taking the order back deletes the card at once, and that's the only way out of a dead end.
+- An unfinished line isn't saved. It goes on a reload or on leaving the room, and another tab's order can wipe it.
+- Saved cards are set aside without a word. A save that can't be read is passed over, though the browser keeps a copy, and opening a box deletes any cards saved for it that don't fit its stock.
+- A box may allow a sum of one object. About one in forty does, such as box 33, which asks for ACT and has a CAT.
+- A tab that missed a dead end isn't refused its next order, so there may be two cards to take back.
 
-- **Should a card outlast its order?** Taking an order back deletes its card at once, and a dead end can only be left that way. The album could keep every right sum instead.
-- **Should an unfinished line be kept?** It goes on a reload or on leaving the room, and another tab's order can wipe it. It could be saved for each room.
-- **Should the player be told when saved cards are set aside?** A save that can't be read is passed over silently, though the browser keeps a copy. Opening a box deletes any cards saved for it that don't fit its stock, so restocking the boxes would cost players their cards. The page could say so, and keep them in the album.
-- **Should a box allow a sum of one object?** About one in forty, such as box 33, asks for ACT and has a CAT. Ruling that out would restock those boxes.
-- **Should a tab that missed a dead end be refused its next order?** The order is accepted, so there may be two cards to take back. Refusing it would throw away a right sum.
+## Setting a room
+
+In the Staff Room, anyone can set a room of their own words and send it.
+
+- **Typing.** A room has one to four orders, each with an optional plea of up to 80 characters, and an optional title of up to 30. An order is 3 to 8 letters from A to Z, in either case, once it's trimmed. Empty rows are skipped. Anything else, or a repeated word, is refused beside its row. Anagrams are allowed.
+- **Stocking.** Each order gets a sum of at most five objects, and none is shared. Decoys make them up to 10, 15 or 20, whichever is the first that's enough. No object is stocked that alone spells one of the orders. There are 28 objects that only set rooms have. The same typing always gives the same link.
+- **Refusing.** If there are no such sums, the page names every word that can't be stocked even alone, or else the first that can't be stocked with those above it. It answers within three seconds.
+- **Sending.** The setter sees the sums, and can copy the link, play the room, or print a worksheet, which has its answers on a separate sheet. The link carries the whole room. One that can't be read, or whose room breaks these limits, gets the spilled-tea page and saves nothing.
+- **Playing.** Every rule of the other rooms applies, and any right sum counts. The title and pleas show as plain text, just as typed, and the page supplies any that are missing. Finishing leads to the Staff Room.
+- **Keeping.** Each set room has its own progress, and its cards join the album. The Staff Room lists each room that was set or opened in this browser, once. Forgetting one, after confirming, removes it and its cards.
+- **Phones.** At 360 by 640, every room opens with two whole shelves in sight, and each shelf can be scrolled clear of the blackboard.
+
+These must always hold:
+- Any room that opens, from any link, can be finished without reusing an object. Valid words are refused only when no such room exists.
+- Setting, playing or forgetting one room never changes another's cards.
+- The story and every box keep their orders and shelves, and old saves and card links still work.
 
 ## The rules, and what's proved
 
