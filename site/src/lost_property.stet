@@ -4,7 +4,7 @@ import random
 import ./card { Card }
 import ./room { Order, Room }
 import ./solver
-import ./things { Thing }
+import ./things { Thing, school_things }
 import ./visit { Visit }
 
 pub const orders_in_a_box = 4
@@ -54,7 +54,9 @@ pub fn box(number: Int) -> Room {
 }
 
 // A room with every thing and every order that a box might have.
-pub fn any_box() -> Visit { Visit(Thing.all, words.words().list().map(word => "{word}")) }
+pub fn any_box() -> Visit {
+  Visit(school_things, words.words().list().map(word => "{word}"))
+}
 
 fn pick_answers(edit luck: random.Rng) -> List<Card> {
   var candidates = words.words().list()
@@ -73,7 +75,7 @@ fn pick_answers(edit luck: random.Rng) -> List<Card> {
 }
 
 fn unused_by(answers: [Card]) -> List<Thing> {
-  Thing.all.filter(thing => not answers.any(card => card.rebus.uses(thing)))
+  school_things.filter(thing => not answers.any(card => card.rebus.uses(thing)))
 }
 
 fn space_left(answers: [Card]) -> Int {

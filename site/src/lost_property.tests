@@ -1,4 +1,5 @@
 import test_tabs
+import ./school
 import ./steps { on_shelves, open_quietly }
 
 test "a box has four orders and full shelves, and can be finished without its answers" {
@@ -10,7 +11,7 @@ test "a box has four orders and full shelves, and can be finished without its an
 
 test "every word can be spelled with the school's things" {
   for word in words.words() {
-    expect not solver.ways(word, Thing.all, longest_answer).is_empty()
+    expect not solver.ways(word, school_things, longest_answer).is_empty()
   }
 }
 
@@ -50,7 +51,7 @@ fn can_all_be_spoiled(sums: [Parts], things: Int, orders: Int) -> Bool {
 fn shortest_sums() -> List<Parts> {
   var sums = List<Parts>()
   for at, word in words.words().list() {
-    for card in solver.ways(word, Thing.all, shortest_answer) {
+    for card in solver.ways(word, school_things, shortest_answer) {
       things = card.rebus.terms.map(term => term.thing)
 
       // The search may pass over a sum that only pads a shorter one, so those aren't counted on.
@@ -98,11 +99,11 @@ test "the pinned boxes have kept their orders and their stock" {
   expect visit.stock.all(thing => any_box().has(thing))
 }
 
-test "every word and every thing is in a pinned box, so none can be changed unnoticed" {
+test "each word and thing that a box may have is in a pinned box, so none can be changed unnoticed" {
   text = pinned.replace(":", "")
   names = text.words().list()
   expect words.words().list().filter(word => not names.has(word)) == []
-  expect Thing.all.filter(thing => not names.has(thing.name)) == []
+  expect school_things.filter(thing => not names.has(thing.name)) == []
 }
 
 // The tests above run as native code, and the page runs as JavaScript, with other numbers.
@@ -110,4 +111,11 @@ test "the page stocks the last box as it's pinned" with test_tabs {
   tab = open_quietly("/#box-4294967295")
   shown = "4294967295: {steps.orders(tab).replace(",", "")}: {on_shelves(tab)}"
   expect pinned.lines().last() == shown.lower_ascii()
+}
+
+test "neither the story nor a box has any of the things that are for set rooms" {
+  names = Thing.all.filter(thing => not any_box().has(thing)).map(thing => thing.name)
+  expect names.join(" ")
+    == "bag bed bird bus chair cloud door drum fan fire flag fox house jar jug leaf lemon log nut owl pig pony quill rug tray van wheel zip"
+  expect school.rooms.all(room => room.enter().stock.all(thing => school_things.has(thing)))
 }

@@ -65,3 +65,35 @@ pub type Thing =
   | tie
   | torch
   | tree
+  // The rest are for set rooms alone.
+  | bag
+  | bed
+  | bird
+  | bus
+  | chair
+  | cloud
+  | door
+  | drum
+  | fan
+  | fire
+  | flag
+  | fox
+  | house
+  | jar
+  | jug
+  | leaf
+  | lemon
+  | log
+  | nut
+  | owl
+  | pig
+  | pony
+  | quill
+  | rug
+  | tray
+  | van
+  | wheel
+  | zip
+
+// What the story and the boxes are stocked from. Changing these would restock the boxes.
+pub const school_things: List<Thing> = Thing.all[..Int(Thing.bag)]

@@ -357,5 +357,186 @@ pub fn picture_of(thing: Thing) -> Drawing {
         "M28 64C6 64 4 38 21 33 20 12 40 4 51 12 66 2 83 16 79 32c18 6 15 32-7 32q-10 7-22 1-12 6-22-1z",
       )
       + line("M30 42q5 6 11 2M54 28q6 5 12 0M56 50q6 4 12-1", color: :lime)
+    :bag => rod(:cocoa, 3, "M34 42C32 6 68 6 66 42")
+      + solid(:red, "M20 38h60l9 46q1 7-7 7H18q-8 0-7-7z")
+      + solid(:wine, "M20 38h60l4 20q-34 16-68 0z")
+      + solid(:gold, box(44, 59, 12, 13))
+    :bed => rod(:brown, 5, "M9 28v60M91 52v36")
+      + solid(:white, box(14, 60, 72, 12))
+      + solid(:white, "M15 59q-2-15 11-14 15 0 14 14z")
+      + solid(:brown, box(14, 71, 72, 8))
+      + solid(:blue, "M38 52h38q10 0 10 10v13H38z")
+      + solid(:sky, box(38, 52, 9, 23))
+      + solid(:brown, circle(9, 25, 5) + circle(91, 49, 5))
+    :bird => line("M44 74v17l-7 1M57 74v17l-7 1", width: 3)
+      + solid(:gold, "M20 27L4 34l16 6z")
+      + solid(:blue, "M18 34c0-24 32-25 35-2q10 14 24 12l19-12-6 24Q78 78 50 78 16 74 18 34z")
+      + patch(:orange, "M21 47q16 0 22 14t14 15Q26 77 21 47z")
+      + solid(:sky, "M42 46q18-2 34 8-22 20-34-8z")
+      + dot(31, 29, radius: 3)
+    :bus => solid(:red, "M6 82V24q0-8 8-8h70q10 0 10 12v54z")
+      + solid(
+        :sky,
+        box(13, 24, 14, 14) + box(33, 24, 14, 14) + box(53, 24, 14, 14) + box(73, 24, 14, 14),
+      )
+      + solid(:sky, box(13, 53, 14, 14) + box(33, 53, 14, 14) + box(53, 53, 14, 14))
+      + solid(:sky, box(76, 53, 18, 14))
+      + line("M9 45h82", color: :cream, width: 4)
+      + solid(:slate, circle(27, 83, 9) + circle(73, 83, 9))
+      + patch(:silver, circle(27, 83, 3) + circle(73, 83, 3))
+    :chair => rod(:cocoa, 3, "M36 60v22M64 60v22")
+      + rod(:tan, 2, "M44 20v32M56 20v32")
+      + rod(:brown, 4, "M32 10v44M68 10v44M26 64v27M74 64v27")
+      + solid(:brown, "M29 12q21-7 42 0v11q-21-6-42 0z")
+      + solid(:tan, "M30 50h40l9 11v6H21v-6z")
+      + line("M22 61h56", width: 1.5)
+    :cloud => solid(
+      :white,
+      "M24 76C0 76 0 46 21 46 20 24 50 14 61 36c12-8 25 2 21 14 20 4 16 26-2 26z",
+    ) + line("M22 67q10 4 18-1 10 6 22 0 8 5 18 1", color: :sky, width: 4)
+    :door => solid(:cream, box(21, 6, 58, 86))
+      + solid(:green, box(28, 13, 44, 79))
+      + line(
+        box(35, 21, 11, 25) + box(54, 21, 11, 25) + box(35, 63, 11, 21) + box(54, 63, 11, 21),
+        width: 2,
+      )
+      + solid(:gold, circle(64, 54, 4))
+    :drum => solid(:red, "M14 46v34c8 16 64 16 72 0V46z")
+      + line("M17 56l10 29 12-25 11 28 11-28 12 25 10-29", color: :yellow, width: 3)
+      + solid(:cream, oval(50, 46, 36, 12))
+      + rod(:tan, 2, "M12 12l28 26M88 12L60 38")
+      + solid(:white, circle(41, 39, 5) + circle(59, 39, 5))
+    :fan => solid(:pink, "M50 82L5 48Q20 20 50 19q30 1 45 29z")
+      + solid(:cream, "M50 82L29 66q21-22 42 0z")
+      + line("M13 48Q26 28 50 27q24 1 37 21", color: :wine, width: 4)
+      + line("M50 82L17 33M50 82L33 23M50 82V20M50 82l17-59M50 82l33-49", width: 1.5)
+      + rod(:wine, 2, "M6 49l51 39M94 49L43 88")
+    :fire => rod(:brown, 7, "M18 88l64-12M82 88L18 76")
+      + solid(
+        :red,
+        "M50 80C18 80 14 54 27 34q2 10 8 13Q32 22 52 5q-2 19 13 31 6-4 7-12c18 26 12 56-22 56z",
+      )
+      + patch(:orange, "M50 78C28 78 26 62 30 54l11 6q-2-18 7-29 4 15 15 21l8-5q6 31-21 31z")
+      + patch(:yellow, "M50 78q-20-6 1-27 18 21-1 27z")
+    :flag => solid(:red, "M22 16q17-8 34 0t35 0v40q-18 8-35 0t-34 0z")
+      + line("M25 35q15-6 31 1t32 1", color: :white, width: 8)
+      + rod(:brown, 3, "M20 12v79")
+      + solid(:gold, circle(20, 9, 5))
+    :fox => solid(:orange, "M56 90C92 94 102 62 86 36 68 46 76 68 56 72z")
+      + solid(:white, "M86 36q8 13 8 26l-7-6-5 6-8-5q1-14 12-21z")
+      + solid(:orange, "M28 50Q16 76 22 91h40q6-18-10-41z")
+      + patch(:white, "M29 56h22q0 16-11 25-11-9-11-25z")
+      + solid(:orange, "M14 5l19 16h14L66 5l1 25 8 12-35 20L5 42l8-12z")
+      + solid(:white, "M5 42q26-8 35 20 9-28 35-20L40 62z")
+      + patch(:ink, "M18 13l9 9-9 4zM62 13l-9 9 9 4z")
+      + line("M33 82v8M47 82v8", width: 5)
+      + dot(30, 37, radius: 3)
+      + dot(50, 37, radius: 3)
+      + dot(40, 60, radius: 4)
+    :house => solid(:wine, box(66, 14, 11, 24))
+      + solid(:cream, box(17, 46, 66, 45))
+      + solid(:red, "M6 48L50 10l44 38z")
+      + solid(:blue, box(27, 62, 17, 29))
+      + solid(:sky, box(55, 59, 19, 19))
+      + line("M64 60v17M56 68h17", width: 2)
+      + dot(39, 77, color: :yellow)
+    :jar => solid(:sky, "M31 22h38q0 7 9 13v48q0 8-8 8H30q-8 0-8-8V35q9-6 9-13z")
+      + patch(:wine, "M26 42h48v40q0 5-5 5H31q-5 0-5-5z")
+      + solid(:gold, box(27, 11, 46, 13))
+      + line("M36 15v5M45 15v5M55 15v5M64 15v5", width: 1.5)
+      + solid(:white, oval(50, 64, 16, 12))
+      + dot(50, 65, radius: 5, color: :red)
+      + line("M47 59h6", color: :green, width: 3)
+    :jug => rod(:blue, 5, "M66 27c30-6 28 36 6 42")
+      + solid(:blue, "M13 13q26 6 55 1-8 18 2 34 14 26-4 43H32Q14 74 28 48q8-18-15-35z")
+      + line("M26 62h46M26 73h46", color: :white, width: 4)
+    :leaf => solid(:green, "M24 76C6 36 46 12 88 10c2 44-20 84-64 66z")
+      + line("M11 91Q40 56 73 25", width: 3)
+      + line("M35 63l-2-22M35 63l22 4M49 49l-1-20M49 49l21 3M62 36l14 1", width: 2)
+    :lemon => solid(:yellow, "M13 53C22 20 78 20 87 53q14 6 0 13C78 98 22 98 13 66q-14-7 0-13z")
+      + solid(:green, "M54 28q4-20 28-16-6 19-28 16z")
+      + line("M25 52q6-11 17-13", color: :white, width: 4)
+      + line("M62 74h0M70 66h0M54 78h0M72 56h0M61 64h0", color: :gold, width: 3)
+    :log => solid(:brown, "M54 46l8-20 13 4-5 16z")
+      + solid(:brown, "M22 44h58c19 0 19 42 0 42H22z")
+      + solid(:tan, oval(22, 65, 16, 21))
+      + line(oval(22, 65, 9, 13) + oval(22, 65, 3, 5), color: :cocoa, width: 2)
+      + line("M45 54h22M56 65h29M45 76h18M72 77h9M76 54h7", color: :cocoa)
+    :nut => solid(:gray, "M8 46l21 28h42l21-28v16L71 90H29L8 62z")
+      + solid(:silver, "M8 46l21-28h42l21 28-21 28H29z")
+      + solid(:slate, oval(50, 46, 20, 16))
+      + line("M35 45q15-14 30 0M37 52q13-12 26 0M43 58q7-6 14 0", color: :silver, width: 2)
+      + line("M29 74v16M71 74v16")
+    :owl => rod(:cocoa, 3, "M12 89h76")
+      + solid(:brown, "M23 8l15 10h24L77 8q2 14 0 24 12 52-27 54-39-2-27-54-2-10 0-24z")
+      + patch(:tan, oval(50, 67, 16, 16))
+      + line(
+        "M23 50q14 12 9 28M77 50Q63 62 68 78M42 63l3 4 3-4M52 63l3 4 3-4M47 72l3 4 3-4",
+        width: 2,
+      )
+      + solid(:white, circle(38, 36, 12) + circle(62, 36, 12))
+      + dot(39, 36, radius: 5)
+      + dot(61, 36, radius: 5)
+      + solid(:gold, "M45 46h10l-5 10z")
+      + line("M41 84v6M59 84v6", color: :gold, width: 5)
+    :pig => line("M86 54c14 0 10-16 4-11s4 9 7 1")
+      + solid(:pink, box(33, 72, 11, 18) + box(66, 72, 11, 18))
+      + solid(:pink, oval(56, 58, 32, 24))
+      + solid(:pink, "M13 40L9 21l19 9zM38 30l19-9-4 19z")
+      + solid(:pink, circle(32, 51, 23))
+      + solid(:pink, oval(29, 59, 11, 8))
+      + patch(:wine, oval(25, 59, 2, 3) + oval(33, 59, 2, 3))
+      + dot(22, 44, radius: 3)
+      + dot(39, 44, radius: 3)
+    :pony => solid(:cocoa, "M78 48q22-4 17 32-14-4-17-32z")
+      + solid(:cocoa, "M26 12q26 0 30 36H40z")
+      + solid(
+        :tan,
+        "M21 18l3-12 8 11q10 8 14 29h24q15 1 13 19l-2 26h-9l-2-20H44l-2 20h-9l-2-26q-6-10-5-25l-13 6Q3 45 5 36z",
+      )
+      + solid(:red, "M51 46h17v8q-8 10-17 0z")
+      + patch(:ink, box(33, 85, 9, 6) + box(72, 85, 9, 6))
+      + line("M12 29l7 13", color: :red)
+      + dot(23, 27)
+    :quill => solid(
+      :white,
+      "M36 58C32 30 62 6 93 5q-2 13-11 22l-10 2 5 5q-6 9-14 14H53l3 5q-10 5-20 5z",
+    )
+      + line("M28 74Q46 36 78 16")
+      + line("M47 44l-1-11M58 32l1-10M52 39l11 1", color: :gray, width: 1.5)
+      + solid(:navy, "M20 69h18v6q10 3 10 17H10q0-14 10-17z")
+      + line("M17 86q0-5 4-6", color: :sky)
+    :rug => line(
+      "M21 38h-8M19 46h-8M17 54H9M15 62H7M13 70H5M11 78H3M79 38h8M81 46h8M83 54h8M85 62h8M87 70h8M89 78h8",
+      color: :brown,
+    )
+      + solid(:wine, "M22 34h56l12 48H10z")
+      + line("M27 41h46l8 34H19z", color: :gold)
+      + patch(:teal, "M50 45l21 13-21 14-21-14z")
+      + patch(:cream, "M50 52l10 6-10 7-10-7z")
+    :tray => rod(:gold, 2, "M17 50H8L4 66h8M83 50h9l4 16h-8")
+      + solid(:brown, "M20 38h60l12 35-4 9H12l-4-9z")
+      + solid(:tan, "M24 47h52l7 26H17z")
+      + line("M9 73h82M20 38l4 9M80 38l-4 9", width: 2)
+      + line("M35 65l9-11M46 65l9-11", color: :cream, width: 3)
+    :van => solid(:white, "M5 78V32q0-6 6-6h54q6 0 9 5l11 20q10 3 10 12v15z")
+      + solid(:sky, "M60 34h8l10 18H60z")
+      + line("M8 60h84", color: :teal, width: 6)
+      + line("M53 27v50", width: 2)
+      + solid(:slate, circle(26, 79, 11) + circle(74, 79, 11))
+      + patch(:silver, circle(26, 79, 4) + circle(74, 79, 4))
+    :wheel => rod(:tan, 2, "M50 18v68M16 52h68M26 28l48 48M74 28L26 76")
+      + rod(:brown, 7, circle(50, 52, 36))
+      + solid(:brown, circle(50, 52, 10))
+      + dot(50, 52, radius: 3)
+    :zip => solid(:blue, "M14 12l20-5 16 37L66 7l20 5-19 42v38H33V54z")
+      + line(
+        "M30 15l7-3M33 22l7-3M36 29l7-3M39 36l7-3M70 15l-7-3M67 22l-7-3M64 29l-7-3M61 36l-7-3M43 66h9M48 71h9M43 76h9M48 81h9M43 86h9",
+        color: :yellow,
+        width: 3,
+      )
+      + solid(:silver, "M40 39h20l-4 15H44z")
+      + solid(:silver, "M47 48l6-4 19 18q2 9-8 10z")
+      + dot(64, 64)
   }
 }
