@@ -18,9 +18,26 @@ spec fn is_part_of(part: [Term], whole: [Term]) -> Bool {
   every term in part { whole.has(term) }
 }
 
+// All the needs that two things or fewer can meet. It takes a while to make, but then a search can
+// skip nearly all of its last two steps.
+pub type Shortcut { within_two: Set<Needs> }
+  claim every needs: Needs {
+    every way: List<Term> {
+      if meets(way, needs, 2) { @within_two.has(needs) }
+    }
+  }
+
+pub fn Shortcut.new() -> Shortcut {
+  terms = with_each_sign(Thing.all)
+  nothing: Needs = [0; 26]
+  within_one = [nothing] + terms.map(term => after(nothing, term))
+  pairs = within_one.flat_map(needs => terms.map(term => after(needs, term)))
+  Shortcut { within_two: Set.of(within_one + pairs) }
+}
+
 // The ways to spell a word with up to `longest` of the things, shortest first. It may leave out a
 // way that only pads another with things that cancel out.
-pub fn ways(word: Str, things: [Thing], longest: Int) -> List<Card> {
+pub fn ways(word: Str, things: [Thing], longest: Int, shortcut: Shortcut? = none) -> List<Card> {
   claim every found in result { found.word == word }
   claim every card: Card {
     if card.word == word and is_made_from(card, things) and card.rebus.terms.size <= longest {
@@ -28,7 +45,7 @@ pub fn ways(word: Str, things: [Thing], longest: Int) -> List<Card> {
     }
   }
 
-  sets = balance(needs_of(word), with_each_sign(things), longest)
+  sets = balance(needs_of(word), with_each_sign(things), longest, shortcut)
   sets.sorted_by(terms => terms.size).map(terms => line_up(terms, word))
 }
 
@@ -159,12 +176,18 @@ fn with_each_sign(things: [Thing]) -> List<Term> {
 }
 
 // The sets of options that meet the needs exactly.
-fn balance(needs: Needs, take options: List<Term>, longest: Int) -> List<List<Term>> {
+fn balance(
+  needs: Needs,
+  take options: List<Term>,
+  longest: Int,
+  shortcut: Shortcut?,
+) -> List<List<Term>> {
   claim every way: List<Term> {
     if meets(way, needs, longest) and is_part_of(way, old options) { has_part_of(result, way) }
   }
 
   if longest == 0 and needs.any(count => count != 0) { return [] }
+  if longest <= 2 and shortcut is some(known) and not known.within_two.has(needs) { return [] }
   letter = hardest_letter(needs, options) else return [[]]
 
   var found = List<List<Term>>()
@@ -186,7 +209,7 @@ fn balance(needs: Needs, take options: List<Term>, longest: Int) -> List<List<Te
     others = options.filter(option => option.thing != term.thing)
     spec offered = others
     needs_left = after(needs, term)
-    rests = balance(needs_left, others, longest - 1)
+    rests = balance(needs_left, others, longest - 1, shortcut)
     found.append(rests.map(rest => [term] + rest))
 
     // A way that has this term is the term and a way to meet what's left.

@@ -133,3 +133,12 @@ test "in every position of a real room, a dead end is noticed just when no set o
     expect (hint(visit, room.words[0]) is not none) == is_possible
   }
 }
+
+test "the shortcut changes none of the ways that are found, nor their order" {
+  shortcut = Shortcut()
+  for word in ["cat", "pirate", "birthday", "zoo", "fizz", "tea"] {
+    for longest in 0..=4 {
+      expect ways(word, Thing.all, longest, shortcut: shortcut) == ways(word, Thing.all, longest)
+    }
+  }
+}
