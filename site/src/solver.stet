@@ -37,7 +37,7 @@ pub fn Shortcut.new() -> Shortcut {
 
 // The ways to spell a word with up to `longest` of the things, shortest first. It may leave out a
 // way that only pads another with things that cancel out.
-pub fn ways(word: Str, things: [Thing], longest: Int, shortcut: Shortcut? = none) -> List<Card> {
+pub fn ways(word: Str, things: [Thing], longest: Int, shortcut: read Shortcut? = none) -> List<Card> {
   claim every found in result { found.word == word }
   claim every card: Card {
     if card.word == word and is_made_from(card, things) and card.rebus.terms.size <= longest {
@@ -180,7 +180,7 @@ fn balance(
   needs: Needs,
   take options: List<Term>,
   longest: Int,
-  shortcut: Shortcut?,
+  shortcut: read Shortcut?,
 ) -> List<List<Term>> {
   claim every way: List<Term> {
     if meets(way, needs, longest) and is_part_of(way, old options) { has_part_of(result, way) }
