@@ -5,6 +5,7 @@ import ./things { Thing }
 import ./visit { Visit }
 
 const box_prefix = "box-"
+pub const set_prefix = "set-"
 
 pub table Place | title: Str {
   study         | "Study"
@@ -14,14 +15,19 @@ pub table Place | title: Str {
   hall          | "Great Hall"
   tower         | "Tower"
   lost_property | "Lost Property"
+  staff_room    | "Staff Room"
 }
 
 // What the headmaster would say if he could, before the order is given and afterward.
 pub data Order { answer: Card, plea: Text, thanks: Text }
 
+// What a room has if someone set it. `code` is the part of its link that carries the room.
+pub data Setting { title: Text, code: Text }
+
 pub type Room {
   pub readonly place: Place,
   pub readonly box: Int?,  // Lost Property has many rooms, which are numbered boxes.
+  pub readonly setting: Setting?,
   pub readonly orders: List<Order>,
   pub readonly answer: Visit,
 }
@@ -32,9 +38,9 @@ pub type Room {
 
 // Stocks a room with the things in its orders' answers and some decoys, jumbled so that the shelves
 // give nothing away. Returns none if the answers can't all be given.
-pub fn Room.stocked(place: Place, orders: [Order], decoys: [Thing], box: Int? = none) -> Room? {
+pub fn Room.stocked(place: Place, orders: [Order], decoys: [Thing], box: Int? = none, setting: Setting? = none) -> Room? {
   claim if result is some(room) {
-    room.place == place and room.box == box and room.orders == orders
+    room.place == place and room.box == box and room.setting == setting and room.orders == orders
   }
 
   needed = orders.flat_map(order => order.answer.rebus.terms.map(term => term.thing))
@@ -47,7 +53,7 @@ pub fn Room.stocked(place: Place, orders: [Order], decoys: [Thing], box: Int? = 
     answer.give(order.answer) catch _ { return none }
   }
 
-  Room { place, box, orders, answer }
+  Room { place, box, setting, orders, answer }
 }
 
 // The room as it's found, with no orders given.
@@ -60,13 +66,18 @@ pub fn Room.enter(self) -> Visit {
 
 // What the room is called in addresses and in saved progress.
 pub fn Room.id(self) -> Text {
-  if @box is some(number) { box_id(number) } else { @place.name }
+  if @box is some(number) { return box_id(number) }
+  if @setting is some(setting) { "{set_prefix}{setting.code}" } else { @place.name }
 }
+
+pub fn Room.title(self) -> Text { @setting?.title else @place.title }
 
 // Two rooms never share a save.
 pub proof fn ids_differ(first: Room, second: Room) {
   claim if first.id() == second.id() {
-    first.box == second.box and (first.box is not none or first.place == second.place)
+    first.box == second.box
+      and (first.box is not none or first.setting?.code == second.setting?.code)
+      and (first.box is not none or first.setting is not none or first.place == second.place)
   }
 }
 

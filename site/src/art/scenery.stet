@@ -11,6 +11,7 @@ pub fn scenery(place: Place) -> Drawing {
     :hall => stained_glass() + curtains(:red) + desk(:wine) + trophy()
     :tower => night_window() + desk(:purple) + cauldron()
     :lost_property => desk(:teal) + crates()
+    :staff_room => day_window() + curtains(:gold) + desk(:blue) + jam_jars()
   }
 }
 

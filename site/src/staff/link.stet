@@ -1,0 +1,75 @@
+// How a set room travels in a link. Every set room is read from one, even for its own setter.
+import codec
+import json { Json }
+import random
+import ../card { Card }
+import ../room { Order, Room, Setting, set_prefix }
+import ../things { Thing }
+import ./limits { fits, is_word, longest_plea, longest_title, most_orders, shelf_space }
+import ./stocking { gives_away, longest_sum, things_in }
+
+// Links are sent and kept, so a later release has to go on reading these.
+data Written { title: Text, orders: List<WrittenOrder>, decoys: List<Text> }
+data WrittenOrder { sum: Text, plea: Text }
+Written is Json { is_saved = true }
+WrittenOrder is Json
+
+const usual_title = "A Note from the Staff Room"
+
+// For each order in turn, a plea in case the setter gave none, and its thanks.
+const remarks: List<(Text, Text)> = [
+  ("Someone has left a message for you, and I am to rattle it out.", "Word for word. Well done."),
+  ("There is more. I am only the teapot.", "Just what they wanted to say."),
+  ("The staff think that this one will stump you.", "That has put them off their biscuits."),
+  ("One more, and then I must be warmed.", "Top marks. I shall tell the Staff Room."),
+]
+
+// The address of a room that has these answers, each with its plea, and decoys to fill its shelves.
+pub fn address_of(title: Str, pleas: [Text], answers: [Card]) -> Text {
+  words = answers.map(card => card.word)
+  var decoys = Thing.all.filter(thing => {
+    not gives_away(thing, words) and not answers.any(card => card.rebus.uses(thing))
+  })
+
+  var luck = random.new(words.join("").bytes.sum(letter => Int(letter)))
+  luck.shuffle(edit decoys)
+  decoys.truncate(shelf_space(things_in(answers)) - things_in(answers))
+
+  orders =
+    List.filled_by(answers.size, at => WrittenOrder { sum: answers[at].written(), plea: pleas[at] })
+  encoded(Written { title, orders, decoys: decoys.map(thing => "{thing.name}") })
+}
+
+// The room is encoded so that its answers can't be read off the link at a glance.
+fn encoded(written: Written) -> Text { "{set_prefix}{codec.base64_url(json.encode(written))}" }
+
+pub fn room_at(address: Str) -> Room? {
+  code = try address.strip_prefix(set_prefix)
+  bytes = try codec.from_base64_exact(code, codec.base64_url_safe)
+  written = try json.try_decode<Written>(try bytes.utf8())
+  if written.orders.size > most_orders { return none }
+
+  var orders = List<Order>()
+  for at, order in written.orders {
+    (usual_plea, thanks) = remarks[at]
+    plea = if order.plea.is_empty() { usual_plea } else { order.plea }
+    orders.push(Order { answer: try Card.read(order.sum), plea, thanks })
+  }
+
+  var decoys = List<Thing>()
+  for name in written.decoys { decoys.push(try Thing.from_name(name)) }
+
+  title: Text = if written.title.is_empty() { usual_title } else { written.title }
+  room = try Room.stocked(:staff_room, orders, decoys, setting: Setting { title, code })
+  if keeps_limits(room) { room } else { none }
+}
+
+fn keeps_limits(room: Room) -> Bool {
+  visit = room.answer
+  not room.orders.is_empty()
+    and fits(room.title(), longest_title)
+    and room.orders.all(order => fits(order.plea, longest_plea))
+    and visit.cards.all(card => is_word(card.word) and card.rebus.terms.size <= longest_sum)
+    and visit.stock.size == shelf_space(things_in(visit.cards))
+    and not visit.stock.any(thing => gives_away(thing, visit.words))
+}

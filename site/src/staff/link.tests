@@ -1,0 +1,72 @@
+import ../solver
+
+fn cards(sums: Str) -> List<Card> { sums.words().list().filter_map(Card.read) }
+
+// A link as someone might make it by hand.
+fn forged(sums: Str, decoys: Str, title: Str = "", plea: Str = "") -> Text {
+  orders = sums.words().list().map(sum => WrittenOrder { sum, plea })
+  encoded(Written { title, orders, decoys: decoys.words().list().map(name => "{name}") })
+}
+
+const dear = "ladder+cane-candle=dear"
+const seven = "bag bed bus fan fox jar jug"
+
+test "a room has the first of 10, 15 and 20 things that's enough, and can be finished" {
+  (sums, size) = each(
+    ("pie+rat=pirate", 10),
+    ("pony+ham+planet-lemon-ant=happy map+mop+nut-pan-pot=mum", 10),
+    ("pony+ham+planet-lemon-ant=happy {dear} boat-bat+pen=open", 15),
+    ("pony+ham+planet-lemon-ant=happy map+mop+nut-pan-pot=mum {dear} pie+rat=pirate", 15),
+    ("pony+ham+planet-lemon-ant=happy map+mop+nut-pan-pot=mum {dear} boat-bat+pen=open", 20),
+  )
+  room = room_at(address_of("", ["", "", "", ""], cards(sums))) else panic("it's a good link")
+  expect room.answer.cards == cards(sums) and room.answer.stock.size == size
+  expect solver.finish(room.enter()) is not none
+}
+
+test "any title and plea that fit come back just as they were" (title: Text, plea: Text) {
+  address = address_of(title, [plea], cards(dear))
+  expect address.bytes.all(byte => byte is 'a'..='z' | 'A'..='Z' | '0'..='9' | '-' | '_')
+  expect (room_at(address) is not none) == (fits(title, 30) and fits(plea, 80))
+
+  room = room_at(address) else return
+  expect room.id() == address
+  expect room.title() == title or title.is_empty()
+  expect room.orders[0].plea == plea or plea.is_empty()
+}
+
+test "a character is what a reader would count as one" {
+  character = each("a", "ë", "e\u{308}", "🎂", "👩‍👩‍👧‍👦", "कि", "語")
+  expect room_at(forged(dear, seven, title: character.repeat(30), plea: character.repeat(80)))
+    is not none
+  expect room_at(forged(dear, seven, title: character.repeat(31))) is none
+  expect room_at(forged(dear, seven, plea: character.repeat(81))) is none
+}
+
+test "a link that's cut short anywhere can't be read" {
+  address = address_of("Zoë's 7th", ["Who's 7?"], cards(dear))
+  for end in 0..address.size { expect room_at(address[..end]) is none }
+}
+
+test "a link whose room breaks a limit is refused" {
+  expect room_at(forged(dear, seven)) is not none
+  address = each(
+    forged("", "{seven} log owl pig"),  // No orders.
+    forged("{dear} pie+rat=pirate boat-bat+pen=open ship+ant-hat=spin tray+van=varytan", "bag bed"),
+    forged("{dear} bird+pear+net-pin-bat=dree", "bag bed"),               // A wrong sum.
+    forged("pear+net-tree=nap ball+pen-bell=nap", "bag bed bus fan"),     // A word twice.
+    forged("{dear} ladder+cone-candle=rode", "bag bed bus fan fox jar"),  // A thing twice.
+    forged("boat-bat=o", "{seven} log"),
+    forged("heart-hat=re", "{seven} log"),
+    forged("apple+horn=applehorn", "{seven} log"),
+    forged("boat-bat+coat-cat+pen+ham=opoenham", "bag bed bus fan"),  // Six things.
+    forged("cat=act", "{seven} log owl"),
+    forged("acorn+tap-apron=act", "bag bed bus fan fox jar cat"),  // The CAT spells it.
+    forged(dear, "bag bed bus fan fox jar"),
+    forged(dear, "bag bed bus fan fox jar jar"),
+    forged(dear, "{seven} log owl pig rug van"),  // Ten would do.
+    forged(dear, "{seven} unicorn"),
+    forged(dear, seven, title: "e" + "\u{308}".repeat(1000)),
+  )
+  expect room_at(address) is none
+}
