@@ -26,6 +26,9 @@ dialog h2 { outline: none }
 svg { stroke-linecap: round; stroke-linejoin: round }
 .picture { display: block; height: auto; overflow: visible }
 
+/* A setter's own words keep their spaces, and wrap even if they have none. */
+.as-typed { white-space: pre-wrap; overflow-wrap: anywhere }
+
 .school { --secondary: #e5cf9f; --accent: #dcc289 }
 .toasts { --toasts-inset: 4.5rem 1rem auto auto }
 

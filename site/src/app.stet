@@ -9,6 +9,7 @@ import ./ending { Ending }
 import ./masthead { Masthead }
 import ./play/screen { RoomScreen }
 import ./progress
+import ./room { set_prefix }
 import ./school
 import ./visit { Visit }
 
@@ -50,6 +51,10 @@ view Screen(address: Str) {
     <Decode card={card}/>
   } else if address.starts_with(puzzle.address_prefix) {
     <Lost title="Someone has spilled tea on this card">
+      "Its link is damaged, so ask your friend to send it again."
+    </Lost>
+  } else if address.starts_with(set_prefix) {
+    <Lost title="Someone has spilled tea on this room">
       "Its link is damaged, so ask your friend to send it again."
     </Lost>
   } else {

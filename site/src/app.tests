@@ -1,7 +1,7 @@
 import json
 import test_tabs { BrowserTab, css, open_tab, wait }
 import ./save { Saved }
-import ./steps { give, line, on_shelves, open_quietly, orders, status }
+import ./steps { follow_hints, give, line, on_shelves, open_quietly, orders }
 
 with test_tabs
 
@@ -133,9 +133,7 @@ test "following the hints empties a box of lost property, and leads to the next"
   tab = open_quietly("/")
   tab.click("Lost Property box 1")
   for order in 1..=4 {
-    while not tab.is_disabled("Hint") { tab.click("Hint") }
-    hint = status(tab).lower_ascii().replace("+ ", "+").replace("− ", "-")
-    give(tab, hint.cut(':').1 else panic("a hint lists things after a colon"))
+    follow_hints(tab)
     tab.click(if order < 4 { "Next order" } else { "Onward" })
   }
 

@@ -38,7 +38,13 @@ pub type Room {
 
 // Stocks a room with the things in its orders' answers and some decoys, jumbled so that the shelves
 // give nothing away. Returns none if the answers can't all be given.
-pub fn Room.stocked(place: Place, orders: [Order], decoys: [Thing], box: Int? = none, setting: Setting? = none) -> Room? {
+pub fn Room.stocked(
+  place: Place,
+  orders: [Order],
+  decoys: [Thing],
+  box: Int? = none,
+  setting: Setting? = none,
+) -> Room? {
   claim if result is some(room) {
     room.place == place and room.box == box and room.setting == setting and room.orders == orders
   }

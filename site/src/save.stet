@@ -5,6 +5,7 @@ import ./card { Card }
 import ./lost_property { orders_in_a_box }
 import ./room { Room, box_id, box_number }
 import ./school
+import ./staff/link
 import ./things { Thing }
 import ./visit { Visit }
 
@@ -56,6 +57,7 @@ fn Saved.cards_in(self, id: Str) -> List<Card> {
   claim is_fair(result)
 
   if box_number(id) is some(number) and box_id(number) == id { return @cards_in_box(number) }
+  if link.room_at(id) is some(room) { return @visit_to(room).cards }
   room = school.story_room(id) else return []
   @visit_to(room).cards
 }

@@ -2,12 +2,14 @@
 import ./card { Card }
 import ./lost_property
 import ./room { Order, Place, Room, box_number }
+import ./staff/link
 import ./things { Thing }
 
 pub const rooms: List<Room> = [study(), kitchen(), nature_room(), dormitory(), hall(), tower()]
 
 pub fn room_at(address: Str) -> Room? {
-  if box_number(address) is some(number) { lost_property.box(number) } else { story_room(address) }
+  if box_number(address) is some(number) { return lost_property.box(number) }
+  if story_room(address) is some(room) { room } else { link.room_at(address) }
 }
 
 pub fn story_room(id: Str) -> Room? { rooms.first_where(room => room.id() == id) }

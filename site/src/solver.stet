@@ -37,7 +37,12 @@ pub fn Shortcut.new() -> Shortcut {
 
 // The ways to spell a word with up to `longest` of the things, shortest first. It may leave out a
 // way that only pads another with things that cancel out.
-pub fn ways(word: Str, things: [Thing], longest: Int, shortcut: read Shortcut? = none) -> List<Card> {
+pub fn ways(
+  word: Str,
+  things: [Thing],
+  longest: Int,
+  shortcut: read Shortcut? = none,
+) -> List<Card> {
   claim every found in result { found.word == word }
   claim every card: Card {
     if card.word == word and is_made_from(card, things) and card.rebus.terms.size <= longest {

@@ -1,9 +1,11 @@
 // Steps and questions that the page tests share.
 import test_tabs { BrowserTab, css, open_tab, wait }
+import ./card { Card }
+import ./staff/link
 
 // The simulated browser has no sound, so a test that makes any is moved to the slower Chromium.
-pub fn open_quietly(address: Str) -> BrowserTab {
-  tab = open_tab(address)
+pub fn open_quietly(address: Str, browser: Str = "tab") -> BrowserTab {
+  tab = open_tab(address, browser: browser)
   tab.store(:local, "teapot-rebus-muted", "true")
   wait(1s)
   tab
@@ -20,6 +22,19 @@ pub fn line_up(tab: BrowserTab, sum: Str) {
 pub fn give(tab: BrowserTab, sum: Str) {
   line_up(tab, sum)
   tab.click("Rattle the lid")
+}
+
+// Takes every hint for the chosen order, and gives the sum that they point out.
+pub fn follow_hints(tab: BrowserTab) {
+  while not tab.is_disabled("Hint") { tab.click("Hint") }
+  hint = status(tab).lower_ascii().replace("+ ", "+").replace("− ", "-")
+  give(tab, hint.cut(':').1 else panic("a hint lists things after a colon"))
+}
+
+// The address of a set room that has these sums, such as "ladder+cane-candle=dear".
+pub fn link_to(sums: Str, title: Str = "", plea: Str = "") -> Text {
+  answers = sums.words().list().filter_map(Card.read)
+  "/#{link.address_of(title, List.filled(answers.size, "{plea}"), answers)}"
 }
 
 // The line on the blackboard, such as "BOAT−BAT+PEN".

@@ -32,6 +32,7 @@ pub helper game(room: Room) {
   pub var tray: List<Thing>? = none
 
   pub live place = room.place
+  pub live title = room.setting?.title
   pub live visit = progress.visit_to(room)
   pub live order = room.orders[@visit.words.find(@word) else panic("it's one of the orders")]
 

@@ -1,6 +1,17 @@
 .headmaster { display: flex; flex-direction: column; justify-content: end; gap: 8px; margin-bottom: -14px }
 svg { width: 100%; max-height: max(230px, 100dvh - 440px); overflow: visible }
 
+h2 {
+  margin: 0 0 auto;
+  padding: 4px 12px;
+  border: 3px solid var(--ink);
+  border-radius: 6px;
+  background: var(--wine);
+  color: var(--paper);
+  font-size: clamp(17px, 1.8vw, 26px);
+  text-align: center;
+}
+
 .thought {
   position: relative;
   margin: 0;
@@ -29,7 +40,8 @@ svg { width: 100%; max-height: max(230px, 100dvh - 440px); overflow: visible }
 .thought::after { top: calc(100% + 36px); right: 22%; width: 17px; height: 14px }
 
 @media (max-width: 760px) {
-  .headmaster { flex-direction: row-reverse; align-items: center; margin-bottom: -3px }
+  .headmaster { flex-direction: row-reverse; flex-wrap: wrap; align-items: center; margin-bottom: -3px }
+  h2 { width: 100% }
   .headmaster > div { flex: 1 }
   svg { align-self: end; width: 38%; overflow: hidden }
   .thought { margin-bottom: 8px; padding: 8px 10px; border-width: 2px; border-radius: 20px; font-size: 13px }

@@ -23,7 +23,10 @@ pub view Headmaster(game: game) {
   }
 
   <section class="headmaster" aria-label="The headmaster">
-    <div aria-live="polite"><p class="thought" key={@thought}>{@thought}</p></div>
+    if game.title is some(title) { <h2 class="as-typed" dir="auto">{title}</h2> }
+    <div aria-live="polite">
+      <p class="thought as-typed" dir="auto" key={@thought}>{@thought}</p>
+    </div>
     <svg viewBox="0 0 480 340" role="img" aria-label="A {@mood.name} teapot in a mortarboard">
       <Paths drawing={scenery(game.place)}/>
       <g transform="translate(152 50)"><Teapot mood={@mood} rattles={game.rattles}/></g>

@@ -26,6 +26,7 @@
 }
 
 [data-place="dormitory"] { --wall: #6479a8 }
+[data-place="staff_room"] { --wall: #d9a39b }
 
 [data-place="hall"] {
   --wall: #dcae5f;

@@ -7,7 +7,8 @@ pub const longest_word = 8
 pub const longest_plea = 80
 pub const longest_title = 30
 
-// One letter can carry any number of accents. No script or emoji needs anything like this many bytes.
+// One letter can carry any number of accents. No script or emoji needs anything like this many
+// bytes.
 const most_bytes_a_character = 64
 
 pub fn is_word(word: Str) -> Bool {

@@ -1,4 +1,6 @@
+import test_tabs { css, wait }
 import ../solver
+import ../steps { follow_hints, give, link_to, open_quietly, orders }
 
 fn cards(sums: Str) -> List<Card> { sums.words().list().filter_map(Card.read) }
 
@@ -69,4 +71,45 @@ test "a link whose room breaks a limit is refused" {
     forged(dear, seven, title: "e" + "\u{308}".repeat(1000)),
   )
   expect room_at(address) is none
+}
+
+test "a link from the first release opens with the same shelves" with test_tabs {
+  tab = open_quietly(
+    "/#set-eyJ0aXRsZSI6Ilpvw6sncyA3dGgiLCJvcmRlcnMiOlt7InN1bSI6ImxhZGRlcitjYW5lLWNhbmRsZT1kZWFyIiwicGxlYSI6IldobydzIDc_In1dLCJkZWNveXMiOlsibW90aCIsInBsYW5ldCIsIm1vcCIsInBvdCIsInBlbiIsImJlbGwiLCJzaGlwIl19"
+  )
+  expect tab.texts(css(".shelf .tag")).join(" ")
+    == "SHIP MOP POT BELL PLANET CANE LADDER CANDLE MOTH PEN"
+  expect tab.texts(css("main h2, .thought")) == ["Zoë's 7th", "Who's 7?"]
+}
+
+test "a set room that has no title or pleas is given some" with test_tabs {
+  tab = open_quietly(link_to(dear))
+  expect tab.texts(css("main h2, .thought")) == [usual_title, remarks[0].0]
+}
+
+test "any right sum counts, and one that strands another order is a dead end" with test_tabs {
+  address = forged("acorn+key+star-ant-cake=sorry ham+nail+sun-snail=human", "rat")
+  (tab, other) = (open_quietly("/#{address}"), open_quietly("/#{address}"))
+  give(tab, "+ham +sun +rat -star")
+  expect tab.attribute(css(".matron"), "aria-label") == "Matron carries away: ham, sun, rat, star"
+  wait(1s)
+  expect orders(other) == "SORRY, HUMAN ✓" and other.is_visible("1 card")
+
+  other.click("Take back HUMAN")
+  wait(1s)
+  give(tab, "+ham +sun +nail -snail")
+  tab.click("Next order")
+  follow_hints(tab)
+  tab.reload()
+  expect orders(tab) == "SORRY ✓, HUMAN ✓"
+  tab.click("2 cards")
+  expect tab.texts(css("main li button")) == ["Send HUMAN", "Send SORRY"]
+}
+
+test "a damaged link gets the spilled-tea page, and saves nothing" with test_tabs {
+  tab = open_quietly("/#study")
+  before = [tab.stored_keys(:unsent), tab.stored_keys(:local)]
+  tab.visit("/#{each("set-", "set-!", forged(dear, seven)[..60], forged(dear, "bag"))}")
+  expect tab.is_visible("Someone has spilled tea on this room")
+  expect [tab.stored_keys(:unsent), tab.stored_keys(:local)] == before
 }
