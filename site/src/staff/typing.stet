@@ -1,0 +1,56 @@
+// What a setter types, and the room that comes of it.
+import unicode
+import ./limits { fits, is_missing, is_word, longest_plea, longest_title, most_orders }
+import ./link
+import ./stocking
+
+pub data Row { order: Text = "", plea: Text = "" }
+pub data Typing { title: Text = "", rows: [Row; most_orders] = [Row {}, Row {}, Row {}, Row {}] }
+
+pub type Fault = plea_alone | not_a_word | repeated
+
+pub type Outcome =
+  | ready(address: Text)
+  | faulty
+  | no_orders
+  | impossible(words: List<Text>)
+  | crowded_out(word: Text)
+
+// Only A to Z are lowered, since Unicode would turn some other signs into plain letters.
+fn Row.word(self) -> Text { unicode.trim(@order).lower_ascii() }
+
+pub fn Row.has_long_plea(self) -> Bool { not fits(kept(@plea), longest_plea) }
+
+pub fn Typing.has_long_title(self) -> Bool { not fits(kept(@title), longest_title) }
+
+// What's wrong with a row's order, if anything.
+pub fn Typing.fault_in(self, at: Int) -> Fault? {
+  word = @rows[at].word()
+  if word.is_empty() {
+    return if is_missing(@rows[at].plea) { none } else { :plea_alone }
+  }
+
+  if not is_word(word) { return :not_a_word }
+  if @rows[..at].any(row => row.word() == word) { :repeated } else { none }
+}
+
+pub fn Typing.outcome(self) -> Outcome {
+  if @has_long_title() { return :faulty }
+  for at, row in @rows {
+    if @fault_in(at) is not none or row.has_long_plea() { return :faulty }
+  }
+
+  rows = @rows.filter(row => not row.word().is_empty())
+  if rows.is_empty() { return :no_orders }
+  match stocking.stock(rows.map(Row.word)) {
+    :stocked(answers) =>
+      :ready(link.address_of(kept(@title), rows.map(row => kept(row.plea)), answers))
+    :impossible(words) => :impossible(words)
+    :crowded_out(word) => :crowded_out(word)
+  }
+}
+
+// A title or a plea is kept just as it's typed, unless it's only spaces.
+fn kept(text: Str) -> Text {
+  if is_missing(text) { "" } else { text }
+}
