@@ -9,8 +9,9 @@ import ./ending { Ending }
 import ./masthead { Masthead }
 import ./play/screen { RoomScreen }
 import ./progress
-import ./room { set_prefix }
+import ./room { set_prefix, staff_address }
 import ./school
+import ./staff/staff_room { StaffRoom }
 import ./visit { Visit }
 
 // No handler gives an order unless the rules have chosen its card.
@@ -47,6 +48,8 @@ view Screen(address: Str) {
     <Ending/>
   } else if address == "cards" {
     <Album/>
+  } else if address == staff_address {
+    <StaffRoom/>
   } else if puzzle.card_at(address) is some(card) {
     <Decode card={card}/>
   } else if address.starts_with(puzzle.address_prefix) {

@@ -28,7 +28,7 @@ button { color: inherit; background: none }
 a:hover, button:hover { background: #fff2 }
 a[aria-current] { background: var(--paper); color: var(--wine) }
 a small { color: inherit; font-size: 11px; line-height: 8px; text-align: center }
-.cards { display: flex; align-items: center; gap: 6px; padding-block: 6px }
+.staff, .cards { display: flex; align-items: center; gap: 6px; padding-block: 6px }
 .dots { display: flex; justify-content: center; gap: 4px }
 .dots i { width: 8px; height: 8px; border: 1px solid; border-radius: 50% }
 .dots .given { background: var(--gold) }
@@ -37,7 +37,8 @@ a small { color: inherit; font-size: 11px; line-height: 8px; text-align: center 
 @media (max-width: 1100px) {
   header { flex-wrap: wrap; padding-block: 4px 2px }
   h1 { font-size: 18px }
-  nav { order: 1; width: 100% }
+  nav { order: 1; flex: 1 1 calc(100% - 7em); min-width: 0 }
+  .staff { order: 1; gap: 4px; padding-inline: 4px }
   a { padding: 2px 8px 4px; font-size: 13px }
 }
 

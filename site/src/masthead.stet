@@ -2,7 +2,7 @@
 import icons { Icon }
 import ./help { HelpDialog }
 import ./progress
-import ./room { Place, Room, box_number }
+import ./room { Place, Room, box_number, staff_address }
 import ./school
 import ./sound
 
@@ -25,6 +25,9 @@ pub view Masthead(address: Str) {
       }
       <BoxLink address={address}/>
     </nav>
+    <a class="staff" href="#{staff_address}" aria-current={if address == staff_address { "page" }}>
+      <Icon name={icons.pencil}/>{Place.staff_room.title}
+    </a>
     <a class="cards" href="#cards" aria-current={if address == "cards" { "page" }}>
       <Icon name={icons.images}/>{progress.cards.size.with_noun("card", "cards")}
     </a>

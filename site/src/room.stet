@@ -6,6 +6,7 @@ import ./visit { Visit }
 
 const box_prefix = "box-"
 pub const set_prefix = "set-"
+pub const staff_address = "staff"
 
 pub table Place | title: Str {
   study         | "Study"

@@ -31,6 +31,14 @@ pub fn follow_hints(tab: BrowserTab) {
   give(tab, hint.cut(':').1 else panic("a hint lists things after a colon"))
 }
 
+// Fills in the Staff Room's form from its top, and hands it in.
+pub fn set_room(tab: BrowserTab, words: [Text], title: Str = "") {
+  tab.type("Title", title)
+  for at, word in words { tab.type("Order {at + 1}", word) }
+
+  tab.click("Stock the room")
+}
+
 // The address of a set room that has these sums, such as "ladder+cane-candle=dear".
 pub fn link_to(sums: Str, title: Str = "", plea: Str = "") -> Text {
   answers = sums.words().list().filter_map(Card.read)

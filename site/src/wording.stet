@@ -1,4 +1,5 @@
 // How the page puts the rules into words.
+import ./card { Card }
 import ./letters
 import ./rebus { Refusal, Sign }
 
@@ -9,11 +10,17 @@ pub table symbol(sign: Sign) -> Str {
 
 pub fn capitals(word: [u8]) -> Text { word.upper_ascii().utf8_lossy() }
 
-// Lists letters as "A", "A and B" or "A, B and C".
-fn listed(some_letters: [u8]) -> Text {
-  var names = some_letters.map(letter => capitals([letter]))
+// Lists names as "A", "A and B" or "A, B and C".
+pub fn joined(take names: List<Text>, conjunction: Str) -> Text {
   last = names.pop() else return ""
-  if names.is_empty() { last } else { "{names.join(", ")} and {last}" }
+  if names.is_empty() { last } else { "{names.join(", ")} {conjunction} {last}" }
+}
+
+fn listed(some_letters: [u8]) -> Text { joined(some_letters.map(letter => capitals([letter])), "and") }
+
+// A card's sum in words, such as "BOAT − BAT + PEN = OPEN".
+pub fn sum(card: Card) -> Text {
+  capitals(card.written()).replace("+", " + ").replace("-", " {symbol(:minus)} ").replace("=", " = ")
 }
 
 pub fn explain(refusal: Refusal) -> Text {

@@ -9,7 +9,7 @@ import ./postcard
 import ./puzzle
 
 pub view SendDialog(card: Card, on.close) {
-  var link = "{window.location.href.cut('#').0}#{puzzle.address_of(card)}"
+  var link = link_to(puzzle.address_of(card))
 
   <dialog.Dialog aria-label="Send this card" on.close={on.close()}>
     <div class="stack">
@@ -32,7 +32,9 @@ pub view SendDialog(card: Card, on.close) {
   </dialog.Dialog>
 }
 
-fn copy_link(link: Text) {
+pub fn link_to(address: Str) -> Text { "{window.location.href.cut('#').0}#{address}" }
+
+pub fn copy_link(link: Text) {
   if await Clipboard.write(link) {
     toasts.show("The link is copied.", kind: :success)
   } else {

@@ -145,7 +145,8 @@ view Given(game: game, card: Card) {
     <button on.click={@is_sending = true}><Icon name={icons.mail}/>"Send to a friend"</button>
     if game.visit.is_finished() {
       <a class="button primary" href="#{game.next_stop}">
-        "Onward"<Icon name={icons.arrow_right}/>
+        if game.place == :staff_room { "Set a reply" } else { "Onward" }
+        <Icon name={icons.arrow_right}/>
       </a>
     } else {
       <button class="primary" on.click={game.move_on()}>"Next order"</button>

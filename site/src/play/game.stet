@@ -1,7 +1,7 @@
 // What the player is doing in one room: the order that they're working on, and their line.
 import ../progress
 import ../rebus { Rebus, Term }
-import ../room { Room }
+import ../room { Room, staff_address }
 import ../solver
 import ../sound { Sound }
 import ../things { Thing }
@@ -37,7 +37,11 @@ pub helper game(room: Room) {
   pub live order = room.orders[@visit.words.find(@word) else panic("it's one of the orders")]
 
   // Where to go once this room is finished.
-  pub live next_stop = if room.box is none { progress.next_stop() } else { progress.next_box() }
+  pub live next_stop: Text = match room.place {
+    :staff_room => staff_address
+    :lost_property => progress.next_box()
+    else => progress.next_stop()
+  }
 
   // The card for the chosen order, once that's been given.
   pub live card = @visit.card_for(@word)

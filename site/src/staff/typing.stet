@@ -34,12 +34,16 @@ pub fn Typing.fault_in(self, at: Int) -> Fault? {
   if @rows[..at].any(row => row.word() == word) { :repeated } else { none }
 }
 
-pub fn Typing.outcome(self) -> Outcome {
-  if @has_long_title() { return :faulty }
+pub fn Typing.has_faults(self) -> Bool {
   for at, row in @rows {
-    if @fault_in(at) is not none or row.has_long_plea() { return :faulty }
+    if @fault_in(at) is not none or row.has_long_plea() { return true }
   }
 
+  @has_long_title()
+}
+
+pub fn Typing.outcome(self) -> Outcome {
+  if @has_faults() { return :faulty }
   rows = @rows.filter(row => not row.word().is_empty())
   if rows.is_empty() { return :no_orders }
   match stocking.stock(rows.map(Row.word)) {

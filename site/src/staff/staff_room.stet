@@ -1,0 +1,133 @@
+// The Staff Room, where anyone can set a room of their own words.
+import icons { Icon }
+import ../cards/send { copy_link, link_to }
+import ../room { Room }
+import ../wording { capitals }
+import ./limits { longest_plea, longest_title, longest_word, shortest_word }
+import ./link
+import ./typing { Fault, Outcome, Typing }
+
+pub view StaffRoom() {
+  var typing = Typing {}
+
+  // What was last handed in, and what came of it.
+  var handed_in = Typing {}
+  var outcome: Outcome? = none
+
+  // A link is put away as soon as the typing no longer matches it.
+  live room: Room? = match @outcome {
+    some(:ready(address)) if @typing == @handed_in =>
+      link.room_at(address) else panic("a room that's set keeps the limits")
+    else => none
+  }
+
+  fn hand_in() {
+    @handed_in = @typing
+    @outcome = @typing.outcome()
+  }
+
+  <main class="sheet">
+    <h2>"Staff Room"</h2>
+    <p>"Set a room of your own words, such as a birthday message or this week's spellings."</p>
+    <form aria-label="Set a room" on.submit={hand_in()}>
+      <Fields typing={edit @typing} shows_faults={@outcome == :faulty}/>
+      <button class="primary">"Stock the room"</button>
+      <p class="fault" role="alert">{refusal(@outcome, @typing)}</p>
+    </form>
+    if @room is some(room) { <Ready key={room.id()} room={room}/> }
+  </main>
+}
+
+view Fields(edit typing: Typing, shows_faults: Bool) {
+  live has_long_title = shows_faults and @typing.has_long_title()
+
+  <div class="entry">
+    <Field
+      label="Title"
+      hint="Optional, up to {longest_title} characters"
+      text={edit @typing.title}
+      fault={
+        if @has_long_title { "A title can have up to {longest_title} characters." } else { none }
+      }
+    />
+  </div>
+  for at, row in @typing.rows key at {
+    <div class="entry">
+      <Field
+        label="Order {at + 1}"
+        hint="{shortest_word} to {longest_word} letters"
+        text={edit @typing.rows[at].order}
+        fault={if shows_faults { @typing.fault_in(at).map(explain) } else { none }}
+      />
+      <Field
+        label="Plea {at + 1}"
+        hint="Optional: what he's thinking"
+        text={edit @typing.rows[at].plea}
+        fault={
+          if shows_faults and row.has_long_plea() {
+            "A plea can have up to {longest_plea} characters."
+          } else {
+            none
+          }
+        }
+      />
+    </div>
+  }
+}
+
+view Field(label: Str, hint: Str, edit text: Text, fault: Text?) {
+  <label>
+    {label}
+    <input
+      dir="auto"
+      autocomplete="off"
+      aria-label={label}
+      aria-description={fault}
+      aria-invalid={fault is not none}
+      placeholder={hint}
+      value={edit @text}
+    />
+    if fault is some(reason) { <small class="fault">{reason}</small> }
+  </label>
+}
+
+fn explain(fault: Fault) -> Text {
+  match fault {
+    :plea_alone => "This plea needs an order."
+    :not_a_word => "An order is {shortest_word} to {longest_word} letters, from A to Z."
+    :repeated => "This word is an order already."
+  }
+}
+
+fn refusal(outcome: Outcome?, typing: Typing) -> Text {
+  match outcome {
+    some(:faulty) if typing.has_faults() => "Please mend what's marked in red."
+    some(:no_orders) => "Type at least one order."
+    some(:impossible(words)) =>
+      "The school's objects can't spell {wording.joined(words.map(word => capitals(word)), "or")}."
+    some(:crowded_out(word)) =>
+      "There aren't enough objects to spell {capitals(word)} as well as the words above it."
+    else => ""
+  }
+}
+
+view Ready(room: Room) {
+  var link = link_to(room.id())
+
+  <section class="stack" aria-label="Your room" tabindex="-1" autofocus>
+    <h3 class="as-typed" dir="auto">{room.title()}</h3>
+    <p>
+      "It has {room.answer.stock.size} objects. These are your sums, and any others that are right count too."
+    </p>
+    <ul class="sums">
+      for card in room.answer.cards key card.word { <li>{wording.sum(card)}</li> }
+    </ul>
+    <label>"Link"<input readonly value={@link}/></label>
+    <div class="row">
+      <button class="primary" on.click={await copy_link(@link)}>
+        <Icon name={icons.link}/>"Copy link"
+      </button>
+      <a class="button" href="#{room.id()}"><Icon name={icons.play}/>"Play the room"</a>
+    </div>
+  </section>
+}
