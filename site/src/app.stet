@@ -1,6 +1,7 @@
 // Screens are chosen by the address's fragment, so the page works in any folder of any host.
 import router
 import site
+import widgets/dialog
 import widgets/toasts
 import ./cards/album { Album }
 import ./cards/decode { Decode }
@@ -16,6 +17,9 @@ import ./visit { Visit }
 
 // No handler gives an order unless the rules have chosen its card.
 claim before progress.give(_, given) { Visit.card_from returned some(given) }
+
+// No room is forgotten unless the player has confirmed it.
+claim before progress.forget(_) { dialog.confirm returned true }
 
 const config = site.Config { base: "./" }
 

@@ -4,6 +4,7 @@ import ./card { Card }
 import ./room { Room, box_id }
 import ./save { Saved }
 import ./school
+import ./staff/link
 import ./visit { Visit }
 
 // Earlier releases saved here. It's never written, and stands in while there's no newer save.
@@ -12,7 +13,14 @@ live saved_earlier = storage.slot("teapot-rebus", Saved())
 // Nothing is ever sent, but this is the one area that outlasts a crash of the browser.
 live saved = storage.slot("teapot-rebus", @saved_earlier.value, area: :unsent)
 
+// The ids of the rooms that were set or opened here. They're kept apart from the cards, so that just
+// opening a link can't write over another tab's card, or one that's still coming back from a crash.
+live opened = storage.slot("teapot-rebus-rooms", List<Text>(), area: :unsent)
+
 pub live cards = @saved.value.album()
+
+// A room that's played on after another tab has forgotten it is among these too.
+pub live set_rooms = Set.of(@opened.value + @saved.value.ids()).keys().filter_map(link.room_at)
 
 pub fn visit_to(room: Room) -> Visit { @saved.value.visit_to(room) }
 
@@ -44,4 +52,15 @@ pub fn withdraw(room: Room, card: Card) {
     visit.withdraw(card)
     saved.record(room, visit)
   })
+}
+
+pub fn remember(room: Room) {
+  if room.setting is none { return }
+  id = room.id()
+  @opened.change(ids => if not ids.has(id) { ids.push(id) })
+}
+
+pub fn forget(room: Room) {
+  @saved.change(saved => saved.forget(room))
+  @opened.change(ids => ids.retain(id => id != room.id()))
 }

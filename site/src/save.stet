@@ -62,6 +62,8 @@ fn Saved.cards_in(self, id: Str) -> List<Card> {
   @visit_to(room).cards
 }
 
+pub fn Saved.ids(self) -> List<Text> { @cards.keys() }
+
 pub fn Saved.album(self) -> List<Card> { @cards.keys().flat_map(id => @cards_in(id)) }
 
 // The number of the first box that has fewer cards than orders.
@@ -82,6 +84,15 @@ pub fn Saved.record(edit self, room: Room, visit: Visit) {
   claim every id: Text { id == room.id() or @cards.get(id) == (old @cards).get(id) }
 
   @cards[room.id()] = visit.cards.map(Card.written)
+}
+
+pub fn Saved.forget(edit self, room: Room) {
+  claim not @cards.has(room.id())
+
+  // Forgetting one room never costs another its cards.
+  claim every id: Text { id == room.id() or @cards.get(id) == (old @cards).get(id) }
+
+  @cards.retain((id, _) => id != room.id())
 }
 
 // Whether anything is saved for the room that its rules refuse.

@@ -54,6 +54,8 @@ pub helper game(room: Room) {
 
   task tidy_save { progress.tidy(room) }
 
+  task list_room { progress.remember(room) }
+
   task forget_hints {
     restart on @plan, @card
 

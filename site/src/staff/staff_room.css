@@ -1,4 +1,4 @@
-form, section {
+form, main > :global(section) {
   width: min(44rem, 100%);
   padding: 18px clamp(12px, 3vw, 24px);
   border: 2px solid var(--ink);
@@ -20,6 +20,6 @@ form > p:empty { margin-top: -12px }
 input { width: 100%; max-width: none }
 .fault { color: #b3261e; font-weight: 700 }
 
-h3 { color: var(--wine); font-size: 22px; text-align: center }
+main :global(h3) { margin-top: 0; color: var(--wine); font-size: 22px; text-align: center }
 .sums { padding: 12px 16px; border-radius: 8px; background: var(--slate); color: var(--chalk); list-style: none }
 .sums li { font: 700 16px/1.5 var(--font-letters) }

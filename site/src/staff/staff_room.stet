@@ -1,10 +1,12 @@
 // The Staff Room, where anyone can set a room of their own words.
 import icons { Icon }
 import ../cards/send { copy_link, link_to }
+import ../progress
 import ../room { Room }
 import ../wording { capitals }
 import ./limits { longest_plea, longest_title, longest_word, shortest_word }
 import ./link
+import ./register { Register }
 import ./typing { Fault, Outcome, Typing }
 
 pub view StaffRoom() {
@@ -24,6 +26,7 @@ pub view StaffRoom() {
   fn hand_in() {
     @handed_in = @typing
     @outcome = @typing.outcome()
+    if @room is some(room) { progress.remember(room) }
   }
 
   <main class="sheet">
@@ -35,6 +38,7 @@ pub view StaffRoom() {
       <p class="fault" role="alert">{refusal(@outcome, @typing)}</p>
     </form>
     if @room is some(room) { <Ready key={room.id()} room={room}/> }
+    <Register/>
   </main>
 }
 

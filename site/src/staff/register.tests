@@ -1,0 +1,100 @@
+import test_tabs { BrowserTab, css, wait }
+import ../steps { follow_hints, give, link_to, open_quietly, orders, set_room }
+
+with test_tabs
+
+const dear = "ladder+cane-candle=dear"
+
+fn listed(tab: BrowserTab) -> Text {
+  tab.texts(css(".register li a, .register li small")).join(" / ")
+}
+
+fn forget(tab: BrowserTab, title: Str) {
+  tab.click("Forget {title}")
+  tab.click("Forget it")
+}
+
+test "two rooms with the same words keep their own cards, and one can be forgotten" {
+  tab = open_quietly("/#study")
+  give(tab, "+boat -bat +pen")
+  tab.click("Staff Room")
+  for title in ["One", "Two"] {
+    set_room(tab, ["DEAR"], title: title)
+    tab.click("Play the room")
+    follow_hints(tab)
+    tab.click("Set a reply")
+  }
+
+  tab.reload()
+  expect tab.is_visible("3 cards")
+  expect listed(tab) == "One / DEAR: 1 of 1 given / Two / DEAR: 1 of 1 given"
+  link = tab.attribute("One", "href") else panic("a link has an address")
+
+  tab.click("Forget One")
+  tab.click("Keep it")
+  expect tab.is_visible("3 cards") and tab.is_visible("One")
+  forget(tab, "One")
+  tab.reload()
+  expect tab.is_visible("2 cards") and listed(tab) == "Two / DEAR: 1 of 1 given"
+
+  tab.visit("/{link}")
+  expect orders(tab) == "DEAR"
+  tab.click("2 cards")
+  expect tab.texts(css("main li button")) == ["Send OPEN", "Send DEAR"]
+}
+
+test "a room is listed once, however often it's set or opened" {
+  tab = open_quietly("/#staff")
+  set_room(tab, ["DEAR"], title: "Set")
+  expect listed(tab) == "Set / DEAR: 0 of 1 given"
+  set_room(tab, [" dear"], title: "Set")
+  tab.click("Play the room")
+  for _ in 0..2 {
+    tab.visit(link_to("{dear} pie+rat=pirate", title: "Sent"))
+    tab.reload()
+  }
+
+  give(tab, "+rat +pie")
+  tab.visit("/#box-1")
+  tab.click("Staff Room")
+  expect listed(tab) == "Set / DEAR: 0 of 1 given / Sent / DEAR, PIRATE: 1 of 2 given"
+}
+
+test "half of a link, or words that are refused, add nothing to the list" {
+  link = link_to(dear, title: "Zoë's 7th", plea: "<b>Who's 7?</b> 100% + cake & 🎂 #1")
+  tab = open_quietly(link[..link.size / 2])
+  expect tab.is_visible("Someone has spilled tea on this room")
+  tab.click("Staff Room")
+  set_room(tab, ["FOX"])
+  expect listed(tab) == ""
+}
+
+test "opening a room doesn't write to the saved cards" {
+  tab = open_quietly("/#cards")
+  tab.store(:unsent, "teapot-rebus", "tea leaves")
+  tab.visit(link_to(dear))
+  expect orders(tab) == "DEAR" and tab.stored(:unsent, "teapot-rebus") == "tea leaves"
+}
+
+test "a room that's forgotten in one tab starts afresh in another, and is listed if it's played" {
+  player = open_quietly(link_to(dear, title: "One"))
+  follow_hints(player)
+  tab = open_quietly("/#staff")
+  forget(tab, "One")
+  wait(1s)
+  expect orders(player) == "DEAR" and listed(tab) == ""
+
+  follow_hints(player)
+  wait(1s)
+  expect listed(tab) == "One / DEAR: 1 of 1 given"
+}
+
+test "a tab that missed another's cards doesn't lose them by forgetting a room" {
+  tab = open_quietly(link_to(dear, title: "One"))
+  tab.click("Staff Room")
+  (one, two) = (link_to(dear, title: "One"), link_to(dear, title: "Two"))
+  rooms = "\"{one[2..]}\": [\"{dear}\"], \"{two[2..]}\": [\"{dear}\"]"
+  tab.store(:unsent, "teapot-rebus", `{"cards": {` + rooms + "}}", is_heard: false)
+  forget(tab, "One")
+  expect tab.is_visible("1 card") and listed(tab) == "Two / DEAR: 1 of 1 given"
+}
