@@ -23,3 +23,8 @@ input { width: 100%; max-width: none }
 main :global(h3) { margin-top: 0; color: var(--wine); font-size: 22px; text-align: center }
 .sums { padding: 12px 16px; border-radius: 8px; background: var(--slate); color: var(--chalk); list-style: none }
 .sums li { font: 700 16px/1.5 var(--font-letters) }
+
+@media print {
+  main { padding: 0; background: none }
+  .has-worksheet > :global(:not(.worksheet)) { display: none }
+}

@@ -8,6 +8,7 @@ import ./limits { longest_plea, longest_title, longest_word, shortest_word }
 import ./link
 import ./register { Register }
 import ./typing { Fault, Outcome, Typing }
+import ./worksheet { Worksheet }
 
 pub view StaffRoom() {
   var typing = Typing {}
@@ -29,7 +30,7 @@ pub view StaffRoom() {
     if @room is some(room) { progress.remember(room) }
   }
 
-  <main class="sheet">
+  <main class="sheet" class.has-worksheet={@room is not none}>
     <h2>"Staff Room"</h2>
     <p>"Set a room of your own words, such as a birthday message or this week's spellings."</p>
     <form aria-label="Set a room" on.submit={hand_in()}>
@@ -37,7 +38,10 @@ pub view StaffRoom() {
       <button class="primary">"Stock the room"</button>
       <p class="fault" role="alert">{refusal(@outcome, @typing)}</p>
     </form>
-    if @room is some(room) { <Ready key={room.id()} room={room}/> }
+    if @room is some(room) {
+      <Ready key={room.id()} room={room}/>
+      <Worksheet room={room}/>
+    }
     <Register/>
   </main>
 }
@@ -132,6 +136,7 @@ view Ready(room: Room) {
         <Icon name={icons.link}/>"Copy link"
       </button>
       <a class="button" href="#{room.id()}"><Icon name={icons.play}/>"Play the room"</a>
+      <button on.click={Window.print()}><Icon name={icons.printer}/>"Print a worksheet"</button>
     </div>
   </section>
 }

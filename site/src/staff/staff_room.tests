@@ -116,3 +116,42 @@ test "the link on show is always for what's typed, and the same typing gives the
   set_room(other, ["TEA", "EAT"])
   expect copied_address(other) == first
 }
+
+test "the worksheet has the objects and the orders, and the answers come after it" {
+  set_time_limit(120s)
+  tab = open_quietly("/#staff")
+  tab.type("Plea 2", "Arr!")
+  set_room(tab, ["DEAR", "PIRATE"], title: "Week 3")
+  expect not tab.is_visible(css(".worksheet"))
+  tab.click("Print a worksheet")
+  tab.set_printing(true)
+
+  things = tab.texts(css(".questions ul b"))
+  expect things.size == 10 and tab.count(css(".questions .picture")) == 10
+  expect tab.texts(css("h2, h3, ol p, ol b")) == [
+    "Week 3",
+    "Someone has left a message for you, and I am to rattle it out.",
+    "= DEAR",
+    "Arr!",
+    "= PIRATE",
+    "Week 3",
+    "LADDER + CANE − CANDLE = DEAR",
+    "PIE + RAT = PIRATE",
+  ]
+  expect tab.screen().split_text("PIE + RAT").list().size == 2 and not tab.is_visible("Copy link")
+
+  tab.set_printing(false)
+  tab.click("Play the room")
+  expect tab.texts(css(".shelf .tag")) == things
+}
+
+test "the fullest worksheet fits one sheet of A4 or Letter paper" {
+  set_time_limit(120s)
+  tab = open_quietly("/#staff")
+  for row in 1..=4 { tab.type("Plea {row}", "W".repeat(80)) }
+  set_room(tab, ["HAPPY", "BIRTHDAY", "DEAR", "MUM"], title: "W".repeat(30))
+  tab.set_printing(true)
+  tab.resize(718, 980)
+  sheet = tab.bounding_box(css(".questions"))
+  expect sheet.height < 980.0 and not tab.overflows_horizontally(css("html"))
+}
