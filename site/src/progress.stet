@@ -1,4 +1,5 @@
 // The cards that have been made, which the browser keeps. save.stet says which of them count.
+import json { Json }
 import storage
 import ./card { Card }
 import ./room { Room, box_id }
@@ -15,12 +16,15 @@ live saved = storage.slot("teapot-rebus", @saved_earlier.value, area: :unsent)
 
 // The ids of the rooms that were set or opened here. They're kept apart from the cards, so that just
 // opening a link can't write over another tab's card, or one that's still coming back from a crash.
-live opened = storage.slot("teapot-rebus-rooms", List<Text>(), area: :unsent)
+data Opened { ids: List<Text> = [] }
+Opened is Json
+
+live opened = storage.slot("teapot-rebus-rooms", Opened {}, area: :unsent)
 
 pub live cards = @saved.value.album()
 
 // A room that's played on after another tab has forgotten it is among these too.
-pub live set_rooms = Set.of(@opened.value + @saved.value.ids()).keys().filter_map(link.room_at)
+pub live set_rooms = Set.of(@opened.value.ids + @saved.value.ids()).keys().filter_map(link.room_at)
 
 pub fn visit_to(room: Room) -> Visit { @saved.value.visit_to(room) }
 
@@ -57,10 +61,10 @@ pub fn withdraw(room: Room, card: Card) {
 pub fn remember(room: Room) {
   if room.setting is none { return }
   id = room.id()
-  @opened.change(ids => if not ids.has(id) { ids.push(id) })
+  @opened.change(opened => if not opened.ids.has(id) { opened.ids.push(id) })
 }
 
 pub fn forget(room: Room) {
   @saved.change(saved => saved.forget(room))
-  @opened.change(ids => ids.retain(id => id != room.id()))
+  @opened.change(opened => opened.ids.retain(id => id != room.id()))
 }
