@@ -25,6 +25,6 @@ main :global(h3) { margin-top: 0; color: var(--wine); font-size: 22px; text-alig
 .sums li { font: 700 16px/1.5 var(--font-letters) }
 
 @media print {
-  main { padding: 0; background: none }
+  main.has-worksheet { padding: 0; background: #fff }
   .has-worksheet > :global(:not(.worksheet)) { display: none }
 }
