@@ -29,6 +29,7 @@ a:hover, button:hover { background: #fff2 }
 a[aria-current] { background: var(--paper); color: var(--wine) }
 a small { color: inherit; font-size: 11px; line-height: 8px; text-align: center }
 .staff, .cards { display: flex; align-items: center; gap: 6px; padding-block: 6px }
+.staff { border: 1px solid #fff7 }
 .dots { display: flex; justify-content: center; gap: 4px }
 .dots i { width: 8px; height: 8px; border: 1px solid; border-radius: 50% }
 .dots .given { background: var(--gold) }
@@ -38,7 +39,7 @@ a small { color: inherit; font-size: 11px; line-height: 8px; text-align: center 
   header { flex-wrap: wrap; padding-block: 4px 2px }
   h1 { font-size: 18px }
   nav { order: 1; flex: 1 1 calc(100% - 7em); min-width: 0 }
-  .staff { order: 1; gap: 4px; padding-inline: 4px }
+  .staff { order: 1; padding: 5px 6px }
   a { padding: 2px 8px 4px; font-size: 13px }
 }
 

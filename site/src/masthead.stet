@@ -26,7 +26,7 @@ pub view Masthead(address: Str) {
       <BoxLink address={address}/>
     </nav>
     <a class="staff" href="#{staff_address}" aria-current={if address == staff_address { "page" }}>
-      <Icon name={icons.pencil}/>{Place.staff_room.title}
+      {Place.staff_room.title}
     </a>
     <a class="cards" href="#cards" aria-current={if address == "cards" { "page" }}>
       <Icon name={icons.images}/>{progress.cards.size.with_noun("card", "cards")}

@@ -42,17 +42,25 @@ footer :is(button, a):not(.primary):hover { background: #fff2 }
 .objection { color: var(--pink-chalk); animation: shake 0.3s }
 
 @media (max-width: 760px) {
-  .blackboard { padding: 0 8px 8px; border-width: 4px; font-size: 14px }
-  .blackboard :global([role="tab"]) { font-size: 13px; letter-spacing: 0 }
+  .blackboard { padding: 0 6px 6px; border-width: 4px; font-size: 13px; line-height: 1.25 }
+  .blackboard :global([role="tab"]) { min-height: 30px; padding: 0; font-size: 12px; letter-spacing: 0 }
+  .blackboard :global([role="tablist"]) { gap: 0; justify-content: space-evenly }
+  .blackboard :global([role="tabpanel"]) { margin: 0; padding: 0 }
   .sum, .line, .line li { gap: 4px }
-  .sum { min-height: 132px }
-  .line .prompt { padding: 14px }
+  .sum { min-height: 0; padding: 3px 0 }
+  .sum:has(:global(.face)) ~ footer :global(svg) { display: none }
+  .sum :global(.face) { --card-picture: 44px }
+  .tile { height: 1.55em }
+  .line .prompt { padding: 3px 14px }
   .sign { font-size: 18px }
+  .term { gap: 0 }
   .term :global(.picture) { width: 42px; padding: 2px }
   .name, .spare b { font-size: 13px }
   .name span { padding: 0 }
   .remainder { width: 100% }
   .spare { margin: 0 }
-  footer { justify-content: center; text-align: center; gap: 6px }
+  footer { justify-content: center; text-align: center; gap: 4px }
+  footer :is(button, a) { padding-inline: 6px; font-size: 13px }
   footer p { flex-basis: 100% }
+  .dead-end p { font-size: 1em }
 }

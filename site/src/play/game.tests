@@ -1,7 +1,7 @@
-import test_tabs { BoundingBox, BrowserTab, css, wait }
+import test_tabs { BoundingBox, BrowserTab, css, open_blank_tab, wait }
 import ../art/pictures { picture_of }
 import ../rebus { Sign }
-import ../steps { give, line, line_up, on_shelves, open_quietly, orders, status }
+import ../steps { give, line, line_up, link_to, on_shelves, open_quietly, orders, status }
 
 with test_tabs
 
@@ -233,6 +233,72 @@ test "Tab shows each of the shelves' buttons, whatever the window and however lo
     button = tab.bounding_box(css(".shelf :focus"))
     expect button.overlaps(window) and not button.overlaps(tab.bounding_box(css(".easel")))
   }
+}
+
+const four_shelves = """
+  pony+ham+planet-lemon-ant=happy map+mop+nut-pan-pot=mum ladder+cane-candle=dear
+  tray+bird+hat-rat=birthday
+  """
+
+fn open_on_phone(address: Str) -> BrowserTab {
+  tab = open_blank_tab()
+  tab.add_touch_screen()
+  tab.resize(360, 640)
+  tab.visit(address)
+  tab
+}
+
+// Whether each shelf is wholly in the window, and clear of the blackboard.
+fn shelves_in_sight(tab: BrowserTab) -> List<Bool> {
+  blackboard = tab.bounding_box(css(".easel")).y
+  tab.bounding_boxes(css(".shelf"))
+    .map(shelf => shelf.y >= 0.0 and shelf.y + shelf.height <= blackboard)
+}
+
+test "on a small phone, every room opens with two whole shelves in sight" {
+  set_time_limit(120s)
+  var addresses =
+    ["study", "kitchen", "nature_room", "dormitory", "hall", "tower", "box-1"].map(id => "/#{id}")
+  for character in ["a", "W", "🎂", "\u{fdfd}"] {
+    addresses.push(link_to(four_shelves, title: character.repeat(30), plea: character.repeat(80)))
+  }
+
+  tab = open_on_phone("/#cards")
+  for address in addresses {
+    tab.visit(address)
+    expect shelves_in_sight(tab)[..2] == [true, true]
+      and not tab.overflows_horizontally(css("html"))
+  }
+}
+
+test "on a small phone, a finished room opens with two whole shelves in sight too" {
+  set_time_limit(120s)
+  address = link_to(four_shelves, title: "W".repeat(30))
+  tab = open_on_phone(address)
+  for sum in four_shelves.words() {
+    give(tab, "+{sum.cut('=').0}".replace("+", " +").replace("-", " -"))
+  }
+
+  tab.visit("/#cards")
+  tab.visit(address)
+  expect tab.is_visible("Set a reply") and shelves_in_sight(tab)[..2] == [true, true]
+}
+
+test "on a small phone, each of four shelves can be scrolled clear, however long the line" {
+  set_time_limit(120s)
+  tab = open_on_phone(link_to(four_shelves))
+  things = on_shelves(tab).lower_ascii()
+  for thing in things.words().list()[..each(0, 20)] { tab.click("Add {thing}") }
+
+  tab.click("Rattle the lid")
+  tab.scroll_by(css("html"), 0.0, -2000.0)
+  var were_seen = List.filled(4, false)
+  for _ in 0..16 {
+    for at, is_in_sight in shelves_in_sight(tab) { were_seen[at] = were_seen[at] or is_in_sight }
+    tab.scroll_by(css("html"), 0.0, 40.0)
+  }
+
+  expect were_seen == [true, true, true, true]
 }
 
 test "a thing has its own picture on the shelf, the blackboard, the tray and the card" {

@@ -25,7 +25,7 @@ pub view Headmaster(game: game) {
   <section class="headmaster" aria-label="The headmaster">
     if game.title is some(title) { <h2 class="as-typed" dir="auto">{title}</h2> }
     <div aria-live="polite">
-      <p class="thought as-typed" dir="auto" key={@thought}>{@thought}</p>
+      <p class="thought" key={@thought}><span class="as-typed" dir="auto">{@thought}</span></p>
     </div>
     <svg viewBox="0 0 480 340" role="img" aria-label="A {@mood.name} teapot in a mortarboard">
       <Paths drawing={scenery(game.place)}/>

@@ -43,8 +43,8 @@
 .easel { padding: 10px var(--margin) 12px; border-top: 3px solid var(--ink); background: var(--floor) }
 
 @media (max-width: 760px) {
-  .stage { grid-template-columns: minmax(0, 1fr); align-content: start; gap: 0; padding-block: 8px }
-  .easel { padding-block: 6px }
+  .stage { grid-template-columns: minmax(0, 1fr); align-content: start; gap: 0; padding-block: 4px }
+  .easel { padding-block: 3px }
 }
 
 /* On a phone, the sum stays in sight while the shelves scroll. Its height varies, so it always

@@ -87,9 +87,17 @@
 .add:hover .knob, .subtract:hover .knob { scale: 1.12 }
 [aria-pressed="true"].plain .knob { background: var(--ink); color: var(--paper) }
 
+/* Four shelves take the height that three would. */
+.shelves:has(.shelf:nth-child(4)) { --picture: clamp(52px, 21dvh - 104px, 116px) }
+
 @media (max-width: 1180px) {
   .shelves { --plank: 53px; --knob: 30px; --picture: clamp(44px, 20dvh - 116px, 84px); padding: 5px 5px 0 }
+  .shelves:has(.shelf:nth-child(4)) { --picture: clamp(44px, 15dvh - 104px, 84px) }
   .tag { inset: auto 3px 33px; font-size: 12px; line-height: 18px }
   .add .knob { left: auto; right: calc(50% + 1px) }
   .subtract { width: 50%; padding: 3px 1px; justify-content: start }
+}
+
+@media (max-width: 760px) {
+  .ornament, .dust { height: calc(var(--picture) + var(--plank) + 4px) }
 }
