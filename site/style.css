@@ -22,7 +22,7 @@
 
 body { background: var(--floor); color: var(--ink) }
 dialog { width: min(40rem, 100vw - 16px); background: var(--paper); color: var(--ink) }
-dialog h2 { outline: none }
+dialog h2 { outline: none; overflow-wrap: anywhere }
 svg { stroke-linecap: round; stroke-linejoin: round }
 .picture { display: block; height: auto; overflow: visible }
 

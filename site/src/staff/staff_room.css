@@ -10,7 +10,7 @@ form, main > :global(section) {
 
 form { display: grid; gap: 12px; max-width: none }
 form > button { justify-self: center }
-form > p { margin: 0; text-align: center }
+form > p { margin: 0; text-align: center; scroll-margin: 24px }
 form > p:empty { margin-top: -12px }
 
 .entry { display: flex; flex-wrap: wrap; align-items: start; gap: 6px 12px }
@@ -22,7 +22,7 @@ input { width: 100%; max-width: none }
 
 main :global(h3) { margin-top: 0; color: var(--wine); font-size: 22px; text-align: center }
 .sums { padding: 12px 16px; border-radius: 8px; background: var(--slate); color: var(--chalk); list-style: none }
-.sums li { font: 700 16px/1.5 var(--font-letters) }
+.sums li { padding-left: 1.5em; text-indent: -1.5em; font: 700 16px/1.5 var(--font-letters) }
 
 @media print {
   main.has-worksheet { padding: 0; background: #fff }

@@ -27,7 +27,13 @@ pub view StaffRoom() {
   fn hand_in() {
     @handed_in = @typing
     @outcome = @typing.outcome()
-    if @room is some(room) { progress.remember(room) }
+    if @room is some(room) {
+      progress.remember(room)
+    } else if @outcome == :faulty {
+      Window.focus_match("[aria-invalid=true]", 0)
+    } else {
+      Window.scroll_into_view("refusal")
+    }
   }
 
   <main class="sheet" class.has-worksheet={@room is not none}>
@@ -36,7 +42,7 @@ pub view StaffRoom() {
     <form aria-label="Set a room" on.submit={hand_in()}>
       <Fields typing={edit @typing} shows_faults={@outcome == :faulty}/>
       <button class="primary">"Stock the room"</button>
-      <p class="fault" role="alert">{refusal(@outcome, @typing)}</p>
+      <p id="refusal" class="fault" role="alert">{refusal(@outcome, @typing)}</p>
     </form>
     if @room is some(room) {
       <Ready key={room.id()} room={room}/>

@@ -1,4 +1,4 @@
-import test_tabs { BrowserTab, css }
+import test_tabs { BrowserTab, css, wait }
 import ../steps { follow_hints, open_quietly, orders, set_room, status }
 
 with test_tabs
@@ -154,4 +154,18 @@ test "the fullest worksheet fits one sheet of A4 or Letter paper" {
   tab.resize(718, 980)
   sheet = tab.bounding_box(css(".questions"))
   expect sheet.height < 980.0 and not tab.overflows_horizontally(css("html"))
+}
+
+test "on a small phone, the page's answer is brought into sight" {
+  set_time_limit(120s)
+  tab = open_quietly("/#staff")
+  tab.resize(360, 640)
+  (last, answer) = each(("GO", "small.fault"), ("FOX", "#refusal"), ("MUM", "section .sums"))
+  tab.type("Order 4", last)
+  tab.press_in("Title", "enter")
+  wait(1s)
+  box = tab.bounding_box(css(answer))
+  expect box.y >= 0.0
+    and box.y + box.height <= 640.0
+    and not tab.overflows_horizontally(css("html"))
 }
