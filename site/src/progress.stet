@@ -14,8 +14,9 @@ live saved_earlier = storage.slot("teapot-rebus", Saved())
 // Nothing is ever sent, but this is the one area that outlasts a crash of the browser.
 live saved = storage.slot("teapot-rebus", @saved_earlier.value, area: :unsent)
 
-// The ids of the rooms that were set or opened here. They're kept apart from the cards, so that just
-// opening a link can't write over another tab's card, or one that's still coming back from a crash.
+// The ids of the rooms that were set or opened here. They're kept apart from the cards, so that
+// just opening a link can't write over another tab's card, or one that's still coming back from a
+// crash.
 data Opened { ids: List<Text> = [] }
 Opened is Json
 

@@ -28,11 +28,38 @@ pub type Shortcut { within_two: Set<Needs> }
   }
 
 pub fn Shortcut.new() -> Shortcut {
-  terms = with_each_sign(Thing.all)
   nothing: Needs = [0; 26]
-  within_one = [nothing] + terms.map(term => after(nothing, term))
-  pairs = within_one.flat_map(needs => terms.map(term => after(needs, term)))
-  Shortcut { within_two: Set.of(within_one + pairs) }
+  within_one = with_one_more([nothing])
+  within_two = with_one_more(within_one)
+  prove every needs: Needs {
+    every way: List<Term> {
+      if meets(way, needs, 2) { within_two.has(needs) }
+    }
+  } by {
+    two_steps_reach(way, needs, nothing, within_one, within_two)
+  }
+
+  Shortcut { within_two: Set.of(within_two) }
+}
+
+// These needs, and all those that one term would bring down to one of them.
+fn with_one_more(known: [Needs]) -> List<Needs> {
+  claim is_a_step_wider(result, known)
+
+  terms = with_each_sign(Thing.all)
+  wider = known.flat_map(left => terms.map(term => after(left, term)))
+  prove every left in known {
+    every term: Term {
+      any needs in wider { is_after(left, needs, term) }
+    }
+  } by {
+    opposite = Term { sign: if term.sign == :plus { :minus } else { :plus }, thing: term.thing }
+    is_listed(term.thing)
+    prove terms.has(opposite)
+    prove wider.has(after(left, opposite)) and is_after(left, after(left, opposite), term)
+  }
+
+  known + wider
 }
 
 // The ways to spell a word with up to `longest` of the things, shortest first. It may leave out a

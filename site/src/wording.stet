@@ -16,11 +16,16 @@ pub fn joined(take names: List<Text>, conjunction: Str) -> Text {
   if names.is_empty() { last } else { "{names.join(", ")} {conjunction} {last}" }
 }
 
-fn listed(some_letters: [u8]) -> Text { joined(some_letters.map(letter => capitals([letter])), "and") }
+fn listed(some_letters: [u8]) -> Text {
+  joined(some_letters.map(letter => capitals([letter])), "and")
+}
 
 // A card's sum in words, such as "BOAT − BAT + PEN = OPEN".
 pub fn sum(card: Card) -> Text {
-  capitals(card.written()).replace("+", " + ").replace("-", " {symbol(:minus)} ").replace("=", " = ")
+  capitals(card.written())
+    .replace("+", " + ")
+    .replace("-", " {symbol(:minus)} ")
+    .replace("=", " = ")
 }
 
 pub fn explain(refusal: Refusal) -> Text {

@@ -37,6 +37,49 @@ proof fn rest_meets(way: [Term], term: Term, needs: Needs, left: Needs, longest:
   claim every other in without_term(way, term) { way.has(other) and other.thing != term.thing }
 }
 
+proof fn is_listed(thing: Thing) {
+  claim Thing.all.has(thing)
+
+  prove Thing.all[Int(thing)] == thing
+}
+
+spec fn is_a_step_wider(wider: [Needs], known: [Needs]) -> Bool {
+  every left in known {
+    wider.has(left) and every term: Term {
+      any needs in wider { is_after(left, needs, term) }
+    }
+  }
+}
+
+proof fn two_steps_reach(way: [Term], needs: Needs, nothing: Needs, one: [Needs], two: [Needs]) {
+  require meets(way, needs, 2) and nothing.all(count => count == 0)
+  require is_a_step_wider(one, [nothing]) and is_a_step_wider(two, one)
+  claim two.has(needs)
+
+  if way.is_empty() {
+    are_same(needs, nothing)
+  } else if one.first_where(met => is_after(nothing, met, way[0])) is some(first) {
+    if way.size == 1 {
+      are_same(needs, first)
+    } else if two.first_where(met => is_after(first, met, way[1])) is some(both) {
+      are_same(needs, both)
+    }
+  }
+}
+
+proof fn are_same(first: Needs, second: Needs) {
+  require every letter: u8 {
+    if 'a' <= letter <= 'z' { first[letter - 'a'] == second[letter - 'a'] }
+  }
+
+  claim first == second
+
+  prove every at in 0..26 { first[at] == second[at] } by {
+    letter = u8(at) + 'a'
+    prove first[letter - 'a'] == second[letter - 'a']
+  }
+}
+
 spec fn is_at_hand(card: Card, visit: Visit) -> Bool {
   every term in card.rebus.terms { visit.has(term.thing) }
 }
