@@ -6,7 +6,7 @@ import ../card { Card }
 import ../room { Order, Room, Setting, set_prefix }
 import ../things { Thing }
 import ./limits { fits, is_word, longest_plea, longest_title, most_orders, shelf_space }
-import ./stocking { gives_away, longest_sum, things_in }
+import ./stocking { gives_away, longest_sum, things_in, total_size }
 
 // Links are sent and kept, so a later release has to go on reading these.
 data Written { title: Text, orders: List<WrittenOrder>, decoys: List<Text> }
@@ -44,6 +44,12 @@ pub fn address_of(title: Str, pleas: [Text], answers: [Card]) -> Text {
 fn encoded(written: Written) -> Text { "{set_prefix}{codec.base64_url(json.encode(written))}" }
 
 pub fn room_at(address: Str) -> Room? {
+  // No two links share a save.
+  claim if result is some(room) { room.id() == address }
+
+  // Whoever made the link, its room can be finished, and keeps the limits.
+  claim if result is some(room) { room.answer.can_finish_with([]) and is_within_limits(room) }
+
   code = try address.strip_prefix(set_prefix)
   bytes = try codec.from_base64_exact(code, codec.base64_url_safe)
   written = try json.try_decode<Written>(try bytes.utf8())
@@ -62,6 +68,19 @@ pub fn room_at(address: Str) -> Room? {
   title: Text = if written.title.is_empty() { usual_title } else { written.title }
   room = try Room.stocked(:staff_room, orders, decoys, setting: Setting { title, code })
   if keeps_limits(room) { room } else { none }
+}
+
+spec fn is_within_limits(room: Room) -> Bool {
+  visit = room.answer
+  needed = total_size(visit.cards)
+  1 <= room.orders.size <= 4
+    and fits(room.title(), 30)
+    and (every order in room.orders { fits(order.plea, 80) })
+    and (every card in visit.cards { 3 <= card.word.size <= 8 and card.rebus.terms.size <= 5 })
+    and visit.stock.size == max(10, (needed + 4) / 5 * 5)
+    and every thing in visit.stock {
+      every word in visit.words { not is_permutation(thing.name.bytes, word.bytes) }
+    }
 }
 
 fn keeps_limits(room: Room) -> Bool {

@@ -43,13 +43,18 @@ pub fn Typing.has_faults(self) -> Bool {
 }
 
 pub fn Typing.outcome(self) -> Outcome {
+  // Typing that has no faults is refused only if it's empty, or no room has its words.
+  spec words = @rows.filter(row => not row.word().is_empty()).map(Row.word)
+  claim (result is :ready(_))
+    == (not @has_faults() and not words.is_empty() and stocking.can_be_stocked(words))
+
   if @has_faults() { return :faulty }
   rows = @rows.filter(row => not row.word().is_empty())
   if rows.is_empty() { return :no_orders }
   match stocking.stock(rows.map(Row.word)) {
     :stocked(answers) =>
       :ready(link.address_of(kept(@title), rows.map(row => kept(row.plea)), answers))
-    :impossible(words) => :impossible(words)
+    :impossible(named) => :impossible(named)
     :crowded_out(word) => :crowded_out(word)
   }
 }
