@@ -55,7 +55,6 @@ fn with_one_more(known: [Needs]) -> List<Needs> {
   } by {
     opposite = Term { sign: if term.sign == :plus { :minus } else { :plus }, thing: term.thing }
     is_listed(term.thing)
-    prove terms.has(opposite)
     prove wider.has(after(left, opposite)) and is_after(left, after(left, opposite), term)
   }
 

@@ -73,11 +73,6 @@ proof fn are_same(first: Needs, second: Needs) {
   }
 
   claim first == second
-
-  prove every at in 0..26 { first[at] == second[at] } by {
-    letter = u8(at) + 'a'
-    prove first[letter - 'a'] == second[letter - 'a']
-  }
 }
 
 spec fn is_at_hand(card: Card, visit: Visit) -> Bool {

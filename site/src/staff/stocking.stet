@@ -91,7 +91,6 @@ fn sums_of(word: Str, shortcut: Shortcut) -> List<Card> {
   prove every card: Card {
     if card.word == word and card.rebus.terms.size <= 5 { has_part_of(sums, card) }
   } by {
-    prove every term in card.rebus.terms { Thing.all.has(term.thing) }
     if sums.first_where(found => found.rebus.terms.all(term => card.rebus.terms.has(term)))
         is some(found) {
       pigeonhole(found.rebus.terms, term => term, card.rebus.terms)
