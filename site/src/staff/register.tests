@@ -79,6 +79,7 @@ test "opening a room doesn't write to the saved cards" {
 test "a room that's forgotten in one tab starts afresh in another, and is listed if it's played" {
   player = open_quietly(link_to(dear, title: "One"))
   follow_hints(player)
+  wait(5s)
   tab = open_quietly("/#staff")
   forget(tab, "One")
   wait(1s)
@@ -97,4 +98,13 @@ test "a tab that missed another's cards doesn't lose them by forgetting a room" 
   tab.store(:unsent, "teapot-rebus", `{"cards": {` + rooms + "}}", is_heard: false)
   forget(tab, "One")
   expect tab.is_visible("1 card") and listed(tab) == "Two / DEAR: 1 of 1 given"
+}
+
+test "a room that's the first thing opened after a crash is listed" {
+  tab = open_quietly(link_to(dear, title: "New"))
+  recovered = link_to(dear, title: "Old")
+  tab.store(:unsent, "teapot-rebus-rooms", `{"ids": ["` + recovered[2..] + `"]}`)
+  wait(5s)
+  tab.click("Staff Room")
+  expect listed(tab) == "Old / DEAR: 0 of 1 given / New / DEAR: 0 of 1 given"
 }
