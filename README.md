@@ -3,9 +3,10 @@
 The headmaster has become a teapot, and can only give orders by rattling his lid at things. Line up the objects on the shelves with + and −, so that BOAT − BAT + PEN leaves the letters of OPEN, and then press **Rattle the lid**. Matron carries off whatever you've used.
 
 - The story has 22 orders in six rooms. Lost Property has as many more as you like, in numbered boxes that are the same for everyone.
+- In the **Staff Room**, you can set a room of your own words, and send it or print it.
 - **Hint** points out one object at a time. If a right sum uses up something that another order needs, the page says so, and you can take it back.
 - Each solved rebus becomes a picture card. Send its link for a friend to decode, save it as an SVG picture, or print them all. Taking an order back removes its card, but links that you've sent still work.
-- Cards are kept in the browser, where they outlast a crash, and there's no server. A link holds its card's answer, encoded but not secret.
+- Cards are kept in the browser, where they outlast a crash, and there's no server. A link holds its card's or its room's answers, encoded but not secret.
 
 It's written in Stet, whose pages are experimental, and it has been tried only in Chromium. The commands need Node 22.15 or later, and some tests need Chromium.
 
@@ -26,13 +27,13 @@ It's written in Stet, whose pages are experimental, and it has been tried only i
 
 In the Staff Room, anyone can set a room of their own words and send it.
 
-- **Typing.** A room has one to four orders, each with an optional plea of up to 80 characters, and an optional title of up to 30. An order is 3 to 8 letters from A to Z, in either case, once it's trimmed. Empty rows are skipped. Anything else, or a repeated word, is refused beside its row. Anagrams are allowed.
-- **Stocking.** Each order gets a sum of at most five objects, and none is shared. Decoys make them up to 10, 15 or 20, whichever is the first that's enough. No object is stocked that alone spells one of the orders. There are 28 objects that only set rooms have. The same typing always gives the same link.
+- **Typing.** A room has one to four orders, each with an optional plea of up to 80 characters, and an optional title of up to 30. An order is 3 to 8 letters from A to Z, in either case, once it's trimmed. Empty rows are skipped. Anything else, or a repeated word, is refused beside its row. Anagrams are allowed. A character is what a reader would count as one, such as an accented letter or a family emoji, though piled-up accents may not take a text past 64 bytes for each character that it's allowed. A title or a plea that's only spaces counts as missing.
+- **Stocking.** Each order gets a sum of at most five objects, and none is shared. Together the sums have as few objects as can be. Decoys make them up to 10, 15 or 20, whichever is the first that's enough. No object is stocked that alone spells one of the orders. There are 28 objects that only set rooms have. The same typing always gives the same link.
 - **Refusing.** If there are no such sums, the page names every word that can't be stocked even alone, or else the first that can't be stocked with those above it. It answers within three seconds.
-- **Sending.** The setter sees the sums, and can copy the link, play the room, or print a worksheet, which has its answers on a separate sheet. The link carries the whole room. One that can't be read, or whose room breaks these limits, gets the spilled-tea page and saves nothing.
+- **Sending.** The setter sees the sums, and can copy the link, play the room, or print a worksheet, which has its answers on a separate sheet. These are put away as soon as the typing changes. The link carries the whole room. One that can't be read, or whose room breaks these limits, gets the spilled-tea page and saves nothing.
 - **Playing.** Every rule of the other rooms applies, and any right sum counts. The title and pleas show as plain text, just as typed, and the page supplies any that are missing. Finishing leads to the Staff Room.
-- **Keeping.** Each set room has its own progress, and its cards join the album. The Staff Room lists each room that was set or opened in this browser, once. Forgetting one, after confirming, removes it and its cards.
-- **Phones.** At 360 by 640, every room opens with two whole shelves in sight, and each shelf can be scrolled clear of the blackboard.
+- **Keeping.** Each set room has its own progress, and its cards join the album. The Staff Room lists each room that was set or opened in this browser, once. Forgetting one, after confirming, removes it and its cards. A room is known by its link, so a different title or plea makes another room. If one is forgotten while another tab has it open, it starts afresh there, and is listed again once an order is given.
+- **Phones.** At 360 by 640, a room opens with two whole shelves in sight, and each shelf can be scrolled clear of the blackboard. To leave space, a title scrolls after two lines, and a plea after five. A finished room shows its last card, which may cover the second shelf if it has too many objects for one row.
 
 These must always hold:
 - Any room that opens, from any link, can be finished without reusing an object. Valid words are refused only when no such room exists.
@@ -54,16 +55,19 @@ These are proved for every input, for calls that return. A repeated letter count
 | A dead end is reported just when the cards that are made leave no way to finish the room, and it names the first card after which that was so. If the room could be finished before the latest card, then that's the one named, and taking it back ends the dead end. | solver.stet |
 | A letter of the order is marked as found as many times as both the order and the remainder have it. | play/marks.stet |
 | A room is replayed from its own saved cards. That makes none up, and passes over one only if it can't be read or breaks a rule. | visit.stet, save.stet |
-| The cards that count for a room never share an object or an order, and a box has at most four. The next box is the first that has fewer. Saving a room records all its cards, and leaves the other rooms' as they were. No two rooms share a save. | save.stet, room.stet |
+| The cards that count for a room never share an object or an order, and a box has at most four. The next box is the first that has fewer. Saving a room records all its cards, forgetting one removes them, and both leave the other rooms' as they were. No two rooms share a save, and a set room's is named by its whole link. No handler forgets a room until a question has been answered yes. | save.stet, room.stet, staff/link.stet, app.stet |
+| Words are stocked just when each can have a sum of at most five objects, with none shared and none that alone spells one of them. The sums that are chosen are such, and no others have fewer objects in all. A refusal names just the words that can't be stocked alone, or if there are none, the first that can't be with those above it. | staff/stocking.stet |
+| Typing in which no fault was found gets a link just when it has a word and its words can be stocked. Finding the faults is only tested. | staff/typing.stet |
 | Once it's trimmed and in lower case, a friend's guess is right just when it's the card's word. Otherwise it's an anagram if it has precisely the letters that the sum leaves, and wrong if it hasn't. The jumbled clue has the word's letters, and doesn't spell it unless they're all alike. | cards/puzzle.stet |
 
-Two more are proved only because they're checked on every call:
+Three more are proved only because they're checked on every call:
 - Every room and box is stocked so that all its orders can be made without reusing an object. A room is made only if its answers can all be played (room.stet).
+- A room from any link has one to four orders of 3 to 8 letters, sums of at most five, the first of 10, 15 and 20 objects that's enough, and no object that alone spells an order. Its title and pleas fit their limits, though how characters are counted is only tested (staff/link.stet).
 - Every box has four orders. Stocking would panic otherwise (lost_property.stet).
 
 ### Where the proofs stop
 
-- No claim says what a view draws, or that a handler passes these rules the right line, order or guess. The one claim about handlers assumes Stet's experimental model of pages.
+- No claim says what a view draws, or that a handler passes these rules the right line, order or guess. The two claims about handlers assume Stet's experimental model of pages.
 - A tab that missed another's order can play on past a dead end. Taking back the named card may then not be enough, and the next wrong turn is named.
 - Stocking a box is too slow to do for every saved box as the page opens. So the album, the count of cards and the next box replay the story's rooms in full, but replay a box as if it had every object and every word that a box might. If a save is edited by hand to give a box another's cards, they count until that box is opened, which removes them.
 
@@ -72,21 +76,26 @@ Two more are proved only because they're checked on every call:
 - That stocking succeeds, for the story's six rooms and for 105 boxes. For the other boxes, a test shows that no three orders can use up every sum for a fourth. That the stocking then finds one is argued in that test, and isn't proved.
 - That rooms keep their orders and stock, which saved progress relies on. Those 105 boxes are pinned in pinned_boxes.txt, and have every word and object among them. A save of the whole story is pinned too.
 - That the solver returns, and doesn't panic. It's compared with trying every sum, in every position of the six rooms and of four boxes.
+- That the link which the Staff Room makes can be read back, with the same words, title and pleas, and that the same typing gives the same one. One link is pinned with its shelves.
+- That the list has each room once, that a damaged link saves nothing, and what the worksheet has on it. The fullest one fits a sheet.
 - That a card survives being saved or put in a link, and that the album has those of every room.
 - That cards outlast a crash, which a test imitates by undoing the browser's ordinary writes, and that a save from an earlier release is carried over.
 - That the printed album and a saved picture leave out the answers. The album is read back under Chromium's print styles.
 - What the page draws and what its buttons do. Page tests play the whole story, read back the blackboard and the cards, and try several tabs, damaged saves and a phone's screen.
 - That a card of up to 15 objects shows its whole sum, that the blackboard doesn't cover the shelf button that Tab reaches, and that the page's own links lead to real screens.
 
-How the drawings look was judged by eye. No test covers the animation, how the sounds sound, that the print dialog opens, or how the cards fall on sheets of paper.
+Speed was measured by hand. Stocking took at most 0.35 s in Chromium for the hardest words that a search found, and 1.2 s with the processor slowed four times. A hint took about 50 ms in the slowest of 386 large set rooms, but a link made by hand, with 20 objects chosen to overlap, could take a few seconds.
+
+How the drawings look was judged by eye, and a worksheet printed from Chromium came to two sheets. No test covers the animation, how the sounds sound, that the print dialog opens, or how the cards fall on sheets of paper.
 
 ## The code
 
-In site/src, school.stet has the story, lost_property.stet stocks the boxes, progress.stet keeps the cards in the browser, and save.stet says which of them count. play/ is a room's screen, with its state in game.stet. cards/ has the picture cards, art/ has the drawings, and proofs/ has the solver's lemmas.
+In site/src, school.stet has the story, lost_property.stet stocks the boxes, progress.stet keeps the cards in the browser, and save.stet says which of them count. play/ is a room's screen, with its state in game.stet. cards/ has the picture cards, staff/ has the Staff Room with its stocking and links, art/ has the drawings, and proofs/ has the solver's lemmas.
 
-Cards are saved in the storage area `:unsent`. Earlier releases used `:local`, which stands in while there's no readable save in `:unsent`, and is never written. So one of those releases won't show the cards made since, and this one ignores what it saves from then on.
+Cards are saved in the storage area `:unsent`. Earlier releases used `:local`, which stands in while there's no readable save in `:unsent`, and is never written. So one of those releases won't show the cards made since, and this one ignores what it saves from then on. The list of set rooms is saved beside the cards, under a key of its own.
 
 The page uses Stet's look, icons, tabs, dialogs and toasts, and extra/sortable for the letters that a friend rearranges. It leaves out these:
 - extra/sortable for the line, since reordering a line can't change its remainder, and could only get it refused.
+- extra/data_table for the list of set rooms, which has only links, with nothing to sort or filter.
 - Tooltips, since every object's name has to be in sight at once.
 - Shortcuts, since there are only three commands, and they're side by side.
