@@ -35,7 +35,7 @@ a small { color: inherit; font-size: 11px; line-height: 8px; text-align: center 
 .dots .given { background: var(--gold) }
 [aria-current] .given { background: var(--wine) }
 
-@media (max-width: 1100px) {
+@media (max-width: 1220px) {
   header { flex-wrap: wrap; padding-block: 4px 2px }
   h1 { font-size: 18px }
   nav { order: 1; flex: 1 1 calc(100% - 7em); min-width: 0 }
