@@ -3,7 +3,7 @@
 The headmaster has become a teapot, and can only give orders by rattling his lid at things. Line up the objects on the shelves with + and −, so that BOAT − BAT + PEN leaves the letters of OPEN, and then press **Rattle the lid**. Matron carries off whatever you've used.
 
 - The story has 22 orders in six rooms. Lost Property has as many more as you like, in numbered boxes that are the same for everyone.
-- In the **Staff Room**, you can set a room of your own words, and send it or print it.
+- In the **Staff Room**, you can set a room of your own words, reword it, and send it or print it.
 - **Hint** points out one object at a time. If a right sum uses up something that another order needs, the page says so, and you can take it back.
 - Each solved rebus becomes a picture card. Send its link for a friend to decode, save it as an SVG picture, or print them all. Taking an order back removes its card, but links that you've sent still work.
 - Cards are kept in the browser, where they outlast a crash, and there's no server. A link holds its card's or its room's answers, encoded but not secret.
@@ -35,9 +35,23 @@ In the Staff Room, anyone can set a room of their own words and send it.
 - **Keeping.** Each set room has its own progress, and its cards join the album. The Staff Room lists each room that was set or opened in this browser, once. Forgetting one, after confirming, removes it and its cards. A room is known by its link, so a different title or plea makes another room. If one is forgotten while another tab has it open, it starts afresh there, and is listed again once an order is given.
 - **Phones.** At 360 by 640, a room opens with two whole shelves in sight, and each shelf can be scrolled clear of the blackboard. To leave space, a title scrolls after two lines, and a plea after five. A finished room shows its last card, which may cover the second shelf if it has too many objects for one row.
 
-These must always hold:
+### Rewording
+
+Each room in the list has **Reword**, even one that a friend sent.
+
+- **Typing.** The title and each order's plea can be edited, within the limits above, and the orders can't. One that the page supplied shows as empty. Text that's too long is refused beside its field, and the typing is kept. **Cancel** or Escape leaves the room as it was.
+- **Saving.** The room keeps its orders, its shelves, its cards and its place in the list. Its sums, link and worksheet are then offered in place of any other room's, until the typing for a new room changes. Saving without a change offers the same, and changes nothing.
+- **Links.** The room gets a new link. If it was set in the Staff Room, that's the link which typing it that way would have given. The old link opens with the old wording and starts afresh, as a forgotten room's does, even in a tab that has it open.
+- **Two rooms alike.** The new link may be that of another room in the list. The two then become one, in the reworded room's place, with whichever's cards there are. If both have cards, some would be lost, so the wording is refused until one room is forgotten.
+- **Another tab.** Saving is refused if the room has meanwhile been reworded or forgotten in another tab.
+- **Phones.** All of this can be done at 360 by 640.
+
+### These must always hold
+
 - Any room that opens, from any link, can be finished without reusing an object. Valid words are refused only when no such room exists.
 - Setting, playing or forgetting one room never changes another's cards.
+- Rewording a room never changes its orders or its shelves, and never loses its cards.
+- A link that's been sent goes on opening, with the wording that it was sent with.
 - The story and every box keep their orders and shelves, and old saves and card links still work.
 
 ## The rules, and what's proved
