@@ -14,6 +14,9 @@ data WrittenOrder { sum: Text, plea: Text }
 Written is Json { is_saved = true }
 WrittenOrder is Json
 
+// A room's title, and a plea for each of its orders. Any that's empty is left to the page.
+pub data Wording { title: Text, pleas: List<Text> }
+
 const usual_title = "A Note from the Staff Room"
 
 // For each order in turn, a plea in case the setter gave none, and its thanks.
@@ -43,6 +46,11 @@ pub fn address_of(title: Str, pleas: [Text], answers: [Card]) -> Text {
 // The room is encoded so that its answers can't be read off the link at a glance.
 fn encoded(written: Written) -> Text { "{set_prefix}{codec.base64_url(json.encode(written))}" }
 
+fn decoded(code: Str) -> Written? {
+  bytes = try codec.from_base64_exact(code, codec.base64_url_safe)
+  json.try_decode<Written>(try bytes.utf8())
+}
+
 pub fn room_at(address: Str) -> Room? {
   // No two links share a save.
   claim if result is some(room) { room.id() == address }
@@ -51,8 +59,7 @@ pub fn room_at(address: Str) -> Room? {
   claim if result is some(room) { room.answer.can_finish_with([]) and is_within_limits(room) }
 
   code = try address.strip_prefix(set_prefix)
-  bytes = try codec.from_base64_exact(code, codec.base64_url_safe)
-  written = try json.try_decode<Written>(try bytes.utf8())
+  written = try decoded(code)
   if written.orders.size > most_orders { return none }
 
   var orders = List<Order>()
@@ -68,6 +75,26 @@ pub fn room_at(address: Str) -> Room? {
   title: Text = if written.title.is_empty() { usual_title } else { written.title }
   room = try Room.stocked(:staff_room, orders, decoys, setting: Setting { title, code })
   if keeps_limits(room) { room } else { none }
+}
+
+fn written_for(room: Room) -> Written {
+  setting = room.setting else panic("only a set room has a link")
+  decoded(setting.code) else panic("the room was read from this code")
+}
+
+pub fn wording_of(room: Room) -> Wording {
+  written = written_for(room)
+  Wording { title: written.title, pleas: written.orders.map(order => order.plea) }
+}
+
+// The sums and decoys are carried over and not chosen again, since a friend's link may have others
+// than this page would choose. Returns none if the wording is too long.
+pub fn reworded(room: Room, wording: Wording) -> Room? {
+  var written = written_for(room)
+  written.title = wording.title
+  for at in 0..written.orders.size { written.orders[at].plea = wording.pleas[at] }
+
+  room_at(encoded(written))
 }
 
 spec fn is_within_limits(room: Room) -> Bool {

@@ -113,3 +113,29 @@ test "a damaged link gets the spilled-tea page, and saves nothing" with test_tab
   expect tab.is_visible("Someone has spilled tea on this room")
   expect [tab.stored_keys(:unsent), tab.stored_keys(:local)] == before
 }
+
+fn opened(address: Str) -> Room { room_at(address) else panic("it's a good link") }
+
+test "a room's wording is empty just where the page supplied it" {
+  sums = cards("{dear} pie+rat=pirate")
+  wording = each(
+    Wording { title: "", pleas: ["", "Arr!"] },
+    Wording { title: usual_title, pleas: [remarks[0].0, ""] },
+  )
+  expect wording_of(opened(address_of(wording.title, wording.pleas, sums))) == wording
+}
+
+test "a room that was made by hand keeps its own sums and decoys when it's reworded" (
+  title: Text,
+  plea: Text,
+) {
+  sums = "ham+nail+sun-snail=human"
+  decoys = "van bag rug bed pig bus"
+  room = opened(forged(sums, decoys, title: "Old", plea: "Old"))
+  result = reworded(room, Wording { title, pleas: [plea] })
+  expect (result is not none) == (fits(title, 30) and fits(plea, 80))
+
+  after = result else return
+  expect after.id() == forged(sums, decoys, title: title, plea: plea)
+  expect after.answer == room.answer
+}

@@ -1,3 +1,5 @@
+import codec
+
 fn typed(orders: [Text], plea: Str = "", title: Str = "") -> Typing {
   var typing = Typing { title }
   for at, order in orders { typing.rows[at].order = order }
@@ -55,4 +57,35 @@ test "whatever is set opens from its link, with the words that were typed" (pick
   chosen = Set.of(picks.map(pick => "{known[Int(pick) % known.size]}")).keys()
   :ready(address) = typed(chosen).outcome() else return
   expect link.room_at(address)?.answer.words == chosen
+}
+
+fn room_of(typing: Typing) -> Room? {
+  :ready(address) = typing.outcome() else return none
+  link.room_at(address)
+}
+
+test "rewording gives the link that typing it that way would have, and refuses what that would" {
+  room = room_of(typed(["tea"], plea: "Old", title: "Old")) else panic("it can be stocked")
+  (title, plea) = each(
+    ("Old", "Old"),
+    ("", "Old"),
+    (" New ", "<i>Smile!</i> 🎂"),
+    (" \u{a0}".repeat(40), " ".repeat(81)),
+    ("👩‍👩‍👧‍👦".repeat(30), "e\u{308}".repeat(80)),
+    ("a".repeat(31), ""),
+    ("", "a".repeat(81)),
+    ("e" + "\u{308}".repeat(1000), ""),
+  )
+  expect reworded(room, Wording { title, pleas: [plea] })?.id()
+    == room_of(typed(["tea"], plea: plea, title: title))?.id()
+}
+
+test "a link that was made by hand stays as it is, if its wording does" {
+  written = """
+    \{"decoys": ["bag", "bed", "bus", "fan", "fox", "jar", "jug", "log"],
+     "title": " ", "orders": [\{"plea": "", "sum": "pie+rat=pirate"}]}
+    """
+  address = "set-{codec.base64_url(written)}"
+  room = link.room_at(address) else panic("it's a good link")
+  expect reworded(room, link.wording_of(room))?.id() == address
 }
