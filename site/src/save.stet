@@ -95,6 +95,26 @@ pub fn Saved.forget(edit self, room: Room) {
   @cards.retain((id, _) => id != room.id())
 }
 
+// Moves a room's cards to its new link. Another room may have that link already, and the two then
+// become one. Returns false if both have cards, since there's no keeping them all.
+pub fn Saved.reword(edit self, room: Room, reworded: Room) -> Bool {
+  (from, to) = (room.id(), reworded.id())
+  if from == to or not @cards.has(from) { return true }
+
+  has_cards = not @visit_to(room).cards.is_empty()
+  if has_cards and not @visit_to(reworded).cards.is_empty() { return false }
+  kept = @cards.get(if has_cards { from } else { to }) else []
+
+  // The map is rebuilt since its order is the album's.
+  var cards = Map<Text, List<Text>>()
+  for id, written in @cards {
+    if id == from { cards[to] = kept } else if id != to { cards[id] = written }
+  }
+
+  @cards = cards
+  true
+}
+
 // Whether anything is saved for the room that its rules refuse.
 pub fn Saved.has_strays(self, room: Room) -> Bool {
   @cards.get(room.id()) is some(written) and written.size > @visit_to(room).cards.size

@@ -48,3 +48,44 @@ test "a save that's written and read after every step agrees with play that's ne
     expect saved.next_box() == if visits[Int(Wing.box)].is_finished() { 2 } else { 1 }
   }
 }
+
+// Three wordings of one room. A step gives or takes back an order under one, or rewords one.
+type Title = one | two | three
+type Move = toggle(Title, is_first: Bool) | reword(from: Title, to: Title)
+
+test "cards follow a room through its rewordings, and keep their place in the album" (
+  moves: List<Move>,
+) {
+  rooms = Title.all.map(title => set_room(title.name))
+  var saved = Saved(), played = List<(Title, List<Card>)>()
+  for move in moves {
+    match move {
+      :toggle(title, is_first) => {
+        room = rooms[Int(title)]
+        card = room.answer.cards[if is_first { 0 } else { 1 }]
+        var visit = saved.visit_to(room)
+        if visit.cards.has(card) { visit.withdraw(card) } else { visit.give(card) }
+        saved.record(room, visit)
+        if not played.any(entry => entry.0 == title) { played.push((title, [])) }
+        for edit entry in played {
+          if entry.0 == title { entry.1 = visit.cards }
+        }
+      }
+      :reword(from, to) => {
+        both = played.filter(entry => entry.0 == from or entry.0 == to)
+        is_allowed = both.count(entry => not entry.1.is_empty()) < 2
+        expect saved.reword(rooms[Int(from)], rooms[Int(to)]) == is_allowed
+        if is_allowed and both.any(entry => entry.0 == from) {
+          played.retain(entry => entry.0 == from or entry.0 != to)
+          for edit entry in played {
+            if entry.0 == from { entry = (to, both.flat_map(either => either.1)) }
+          }
+        }
+      }
+    }
+
+    expect saved.ids() == played.map(entry => rooms[Int(entry.0)].id())
+    expect saved.album() == played.flat_map(entry => entry.1)
+    for (title, cards) in played { expect saved.visit_to(rooms[Int(title)]).cards == cards }
+  }
+}
