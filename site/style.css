@@ -29,6 +29,9 @@ svg { stroke-linecap: round; stroke-linejoin: round }
 /* A setter's own words keep their spaces, and wrap even if they have none. */
 .as-typed { white-space: pre-wrap; overflow-wrap: anywhere }
 
+/* Why some typing was refused. */
+.fault { color: #b3261e; font-weight: 700 }
+
 .school { --secondary: #e5cf9f; --accent: #dcc289 }
 .toasts { --toasts-inset: 4.5rem 1rem auto auto }
 

@@ -14,11 +14,10 @@ form > p { margin: 0; text-align: center; scroll-margin: 24px }
 form > p:empty { margin-top: -12px }
 
 .entry { display: flex; flex-wrap: wrap; align-items: start; gap: 6px 12px }
-.entry label { flex: 1 1 9rem }
-.entry label + label { flex: 4 1 16rem }
+.entry > :global(label) { flex: 1 1 9rem }
+.entry > :global(label + label) { flex: 4 1 16rem }
 .entry + .entry { padding-top: 12px; border-top: 1px solid var(--secondary) }
 input { width: 100%; max-width: none }
-.fault { color: #b3261e; font-weight: 700 }
 
 main :global(h3) { margin-top: 0; color: var(--wine); font-size: 22px; text-align: center }
 .sums { padding: 12px 16px; border-radius: 8px; background: var(--slate); color: var(--chalk); list-style: none }

@@ -4,7 +4,8 @@ import ../cards/send { copy_link, link_to }
 import ../progress
 import ../room { Room }
 import ../wording { capitals }
-import ./limits { longest_plea, longest_title, longest_word, shortest_word }
+import ./fields { Field, PleaField, TitleField }
+import ./limits { longest_word, shortest_word }
 import ./link
 import ./register { Register }
 import ./typing { Fault, Outcome, Typing }
@@ -53,19 +54,8 @@ pub view StaffRoom() {
 }
 
 view Fields(edit typing: Typing, shows_faults: Bool) {
-  live has_long_title = shows_faults and @typing.has_long_title()
-
-  <div class="entry">
-    <Field
-      label="Title"
-      hint="Optional, up to {longest_title} characters"
-      text={edit @typing.title}
-      fault={
-        if @has_long_title { "A title can have up to {longest_title} characters." } else { none }
-      }
-    />
-  </div>
-  for at, row in @typing.rows key at {
+  <div class="entry"><TitleField text={edit @typing.title} shows_faults={shows_faults}/></div>
+  for at in 0..@typing.rows.size {
     <div class="entry">
       <Field
         label="Order {at + 1}"
@@ -73,36 +63,13 @@ view Fields(edit typing: Typing, shows_faults: Bool) {
         text={edit @typing.rows[at].order}
         fault={if shows_faults { @typing.fault_in(at).map(explain) } else { none }}
       />
-      <Field
+      <PleaField
         label="Plea {at + 1}"
-        hint="Optional: what he's thinking"
         text={edit @typing.rows[at].plea}
-        fault={
-          if shows_faults and row.has_long_plea() {
-            "A plea can have up to {longest_plea} characters."
-          } else {
-            none
-          }
-        }
+        shows_faults={shows_faults}
       />
     </div>
   }
-}
-
-view Field(label: Str, hint: Str, edit text: Text, fault: Text?) {
-  <label>
-    {label}
-    <input
-      dir="auto"
-      autocomplete="off"
-      aria-label={label}
-      aria-description={fault}
-      aria-invalid={fault is not none}
-      placeholder={hint}
-      value={edit @text}
-    />
-    if fault is some(reason) { <small class="fault">{reason}</small> }
-  </label>
 }
 
 fn explain(fault: Fault) -> Text {

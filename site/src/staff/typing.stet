@@ -20,9 +20,11 @@ pub type Outcome =
 // Only A to Z are lowered, since Unicode would turn some other signs into plain letters.
 fn Row.word(self) -> Text { unicode.trim(@order).lower_ascii() }
 
-pub fn Row.has_long_plea(self) -> Bool { not fits(kept(@plea), longest_plea) }
+pub fn is_too_long(text: Str, characters: Int) -> Bool { not fits(kept(text), characters) }
 
-pub fn Typing.has_long_title(self) -> Bool { not fits(kept(@title), longest_title) }
+fn Row.has_long_plea(self) -> Bool { is_too_long(@plea, longest_plea) }
+
+fn Typing.has_long_title(self) -> Bool { is_too_long(@title, longest_title) }
 
 // What's wrong with a row's order, if anything.
 pub fn Typing.fault_in(self, at: Int) -> Fault? {
