@@ -69,3 +69,23 @@ pub fn forget(room: Room) {
   @saved.change(saved => saved.forget(room))
   @opened.change(opened => opened.ids.retain(id => id != room.id()))
 }
+
+pub type Refusal = both_have_cards | gone
+
+// Files a room's cards, and its place in the list, under its new link. The cards go first and all
+// at once. A room that has any is listed anyway, so they can be found even if the list isn't saved.
+pub fn reword(room: Room, reworded: Room) {
+  (from, to) = (room.id(), reworded.id())
+  if from == to { return }
+
+  was_played = @saved.change(saved => {
+    is_saved = saved.ids().has(from)
+    if not saved.reword(room, reworded) { fail Refusal.both_have_cards }
+    is_saved
+  })
+
+  @opened.change(opened => {
+    if not was_played and not opened.ids.has(from) { fail Refusal.gone }
+    opened.ids = opened.ids.filter(id => id != to).map(id => if id == from { to } else { id })
+  })
+}

@@ -39,6 +39,22 @@ pub fn set_room(tab: BrowserTab, words: [Text], title: Str = "") {
   tab.click("Stock the room")
 }
 
+pub fn copied_address(tab: BrowserTab) -> Text {
+  tab.click("Copy link")
+  link = tab.copied() else panic("nothing was copied")
+  expect link.starts_with("http") and link == tab.value(css("input[readonly]"))
+  "/#{link.cut('#').1 else ""}"
+}
+
+pub fn listed(tab: BrowserTab) -> Text {
+  tab.texts(css(".register li a, .register li small")).join(" / ")
+}
+
+pub fn forget(tab: BrowserTab, title: Str) {
+  tab.click("Forget {title}")
+  tab.click("Forget it")
+}
+
 // The address of a set room that has these sums, such as "ladder+cane-candle=dear".
 pub fn link_to(sums: Str, title: Str = "", plea: Str = "") -> Text {
   answers = sums.words().list().filter_map(Card.read)

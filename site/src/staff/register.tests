@@ -1,18 +1,9 @@
-import test_tabs { BrowserTab, css, wait }
-import ../steps { follow_hints, give, link_to, open_quietly, orders, set_room }
+import test_tabs { css, wait }
+import ../steps { follow_hints, forget, give, link_to, listed, open_quietly, orders, set_room }
 
 with test_tabs
 
 const dear = "ladder+cane-candle=dear"
-
-fn listed(tab: BrowserTab) -> Text {
-  tab.texts(css(".register li a, .register li small")).join(" / ")
-}
-
-fn forget(tab: BrowserTab, title: Str) {
-  tab.click("Forget {title}")
-  tab.click("Forget it")
-}
 
 test "two rooms with the same words keep their own cards, and one can be forgotten" {
   tab = open_quietly("/#study")

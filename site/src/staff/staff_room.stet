@@ -8,6 +8,7 @@ import ./fields { Field, PleaField, TitleField }
 import ./limits { longest_word, shortest_word }
 import ./link
 import ./register { Register }
+import ./reword { RewordDialog }
 import ./typing { Fault, Outcome, Typing }
 import ./worksheet { Worksheet }
 
@@ -17,6 +18,8 @@ pub view StaffRoom() {
   // What was last handed in, and what came of it.
   var handed_in = Typing {}
   var outcome: Outcome? = none
+
+  var rewording: Room? = none
 
   // A link is put away as soon as the typing no longer matches it.
   live room: Room? = match @outcome {
@@ -37,6 +40,14 @@ pub view StaffRoom() {
     }
   }
 
+  // A reworded room is offered just as if it had been handed in.
+  fn offer(reworded: Room) {
+    @rewording = none
+    @handed_in = @typing
+    @outcome = :ready(reworded.id())
+    Window.focus("ready")
+  }
+
   <main class="sheet" class.has-worksheet={@room is not none}>
     <h2>"Staff Room"</h2>
     <p>"Set a room of your own words, such as a birthday message or this week's spellings."</p>
@@ -49,8 +60,11 @@ pub view StaffRoom() {
       <Ready key={room.id()} room={room}/>
       <Worksheet room={room}/>
     }
-    <Register/>
+    <Register on.reword={@rewording = value}/>
   </main>
+  if @rewording is some(listed) {
+    <RewordDialog room={listed} on.save={offer(value)} on.close={@rewording = none}/>
+  }
 }
 
 view Fields(edit typing: Typing, shows_faults: Bool) {
@@ -95,7 +109,7 @@ fn refusal(outcome: Outcome?, typing: Typing) -> Text {
 view Ready(room: Room) {
   var link = link_to(room.id())
 
-  <section class="stack" aria-label="Your room" tabindex="-1" autofocus>
+  <section id="ready" class="stack" aria-label="Your room" tabindex="-1" autofocus>
     <h3 class="as-typed" dir="auto">{room.title()}</h3>
     <p>
       "It has {room.answer.stock.size} objects. These are your sums, and any others that are right count too."

@@ -1,5 +1,5 @@
 import test_tabs { BrowserTab, css, wait }
-import ../steps { follow_hints, open_quietly, orders, set_room, status }
+import ../steps { copied_address, follow_hints, open_quietly, orders, set_room, status }
 
 with test_tabs
 
@@ -8,13 +8,6 @@ fn refused(tab: BrowserTab) -> Text { tab.texts(css("form [role=alert]")).join("
 // What's said beside the title, and then beside each row.
 fn faults(tab: BrowserTab) -> List<Text> {
   List.filled_by(5, at => tab.texts(css(".entry:nth-child({at + 1}) .fault")).join(" "))
-}
-
-fn copied_address(tab: BrowserTab) -> Text {
-  tab.click("Copy link")
-  link = tab.copied() else panic("nothing was copied")
-  expect link.starts_with("http") and link == tab.value(css("input[readonly]"))
-  "/#{link.cut('#').1 else ""}"
 }
 
 test "a birthday message is set, sent, and finished by following the hints" {

@@ -1,0 +1,163 @@
+import test_tabs { BrowserTab, css }
+import ../steps { copied_address, give, listed, open_quietly, orders, set_room }
+
+with test_tabs
+
+const dear = "+ladder +cane -candle"
+const title_field = css("dialog [aria-label=Title]")
+
+fn retitle(tab: BrowserTab, from: Str, to: Str) {
+  tab.click("Reword {from}")
+  tab.type(title_field, to)
+  tab.click("Save")
+}
+
+// Sets DEAR, gives it, and comes back to the Staff Room. Returns the room's address.
+fn finish_dear(tab: BrowserTab, title: Str, sum: Str = dear) -> Text {
+  set_room(tab, ["DEAR"], title: title)
+  address = copied_address(tab)
+  tab.click("Play the room")
+  give(tab, sum)
+  tab.click("Staff Room")
+  address
+}
+
+fn shelves(tab: BrowserTab) -> Text { tab.texts(css(".shelf .tag")).join(" ") }
+
+fn heading(tab: BrowserTab) -> Text { tab.texts(css("main h2")).join("") }
+
+// What's said beside the title, and then beside the first plea.
+fn faults(tab: BrowserTab) -> List<Text> {
+  List.filled_by(2, at => tab.texts(css("dialog label:nth-of-type({at + 1}) .fault")).join(""))
+}
+
+test "a reworded room keeps its card, and has the link that setting it so would give" {
+  tab = open_quietly("/#staff")
+  _ = finish_dear(tab, "Mun")
+  retitle(tab, "Mun", "Mum")
+  expect tab.texts(css("#ready h3, #ready li")) == ["Mum", "LADDER + CANE − CANDLE = DEAR"]
+  address = copied_address(tab)
+
+  tab.reload()
+  expect listed(tab) == "Mum / DEAR: 1 of 1 given" and tab.attribute("Mum", "href") == address[1..]
+  tab.click("1 card")
+  expect tab.texts(css("main li button")) == ["Send DEAR"]
+
+  other = open_quietly("/#staff", browser: "other")
+  set_room(other, ["DEAR"], title: "Mum")
+  expect copied_address(other) == address
+}
+
+test "the old link opens with the old wording, and starts afresh" {
+  tab = open_quietly("/#staff")
+  old_address = finish_dear(tab, "Mun")
+  retitle(tab, "Mun", "Mum")
+  tab.reload()
+  tab.visit(old_address)
+  expect heading(tab) == "Mun" and orders(tab) == "DEAR"
+  expect shelves(tab) == "SHIP MOP POT BELL PLANET CANE LADDER CANDLE MOTH PEN"
+  tab.click("Staff Room")
+  expect listed(tab) == "Mum / DEAR: 1 of 1 given / Mun / DEAR: 0 of 1 given"
+}
+
+test "a plea is reworded in a room that's half played, and the worksheet has the whole room" {
+  set_time_limit(120s)
+  plea = "<i>Smile!</i> 🎂"
+  tab = open_quietly("/#staff")
+  set_room(tab, ["HAPPY", "BIRTHDAY", "DEAR", "MUM"])
+  tab.click("Play the room")
+  stock = shelves(tab)
+  give(tab, "+tray +bird +hat -rat")
+  give(tab, dear)
+  left = shelves(tab)
+
+  tab.click("Staff Room")
+  tab.click("Reword A Note from the Staff Room")
+  expect tab.texts(css("dialog label"))
+    == ["Title", "Plea for HAPPY", "Plea for BIRTHDAY", "Plea for DEAR", "Plea for MUM"]
+  expect tab.count(css("dialog input")) == 5
+  for nth in 1..=5 {
+    expect tab.value(css("dialog label:nth-of-type({nth}) input")) == ""
+  }
+
+  tab.type("Plea for HAPPY", plea)
+  tab.click("Save")
+  tab.set_printing(true)
+  expect tab.texts(css(".questions ol p"))[0] == plea
+  expect tab.texts(css(".questions ul b")).join(" ") == stock
+  expect tab.count(css(".questions .picture")) == 20
+
+  tab.set_printing(false)
+  tab.click("Play the room")
+  expect tab.texts(css(".thought")) == [plea] and orders(tab) == "HAPPY, BIRTHDAY ✓, DEAR ✓, MUM"
+  expect shelves(tab) == left and tab.count(css(".shelf .tag")) == 13
+}
+
+test "a room keeps its place in the list, and a title of spaces is left to the page" {
+  tab = open_quietly("/#staff")
+  for at, word in ["PIRATE", "TEA", "DEAR"] { set_room(tab, [word], title: "Week {at + 1}") }
+
+  retitle(tab, "Week 2", "Half term")
+  expect tab.texts(css(".register li a")) == ["Week 1", "Half term", "Week 3"]
+  expect tab.texts(css("#ready h3")) == ["Half term"] and tab.count(css(".worksheet")) == 1
+  retitle(tab, "Half term", "   ")
+  tab.reload()
+  expect tab.texts(css(".register li a")) == ["Week 1", "A Note from the Staff Room", "Week 3"]
+}
+
+test "text that's too long is refused beside its field, and Cancel leaves the room as it was" {
+  tab = open_quietly("/#staff")
+  _ = finish_dear(tab, "Mum")
+  retitle(tab, "Mum", "a".repeat(31))
+  expect faults(tab) == ["A title can have up to 30 characters.", ""]
+  expect tab.value(title_field) == "a".repeat(31) and tab.is_focused(title_field)
+
+  tab.type(title_field, "Mother")
+  tab.type("Plea for DEAR", "b".repeat(81))
+  tab.click("Save")
+  expect faults(tab) == ["", "A plea can have up to 80 characters."]
+  expect tab.value(title_field) == "Mother" and tab.value("Plea for DEAR") == "b".repeat(81)
+
+  tab.click("Cancel")
+  expect listed(tab) == "Mum / DEAR: 1 of 1 given" and not tab.is_visible("Copy link")
+  tab.click("Reword Mum")
+  expect tab.value(title_field) == "Mum" and tab.value("Plea for DEAR") == ""
+
+  tab.type(title_field, "a".repeat(30))
+  tab.type("Plea for DEAR", "b".repeat(80))
+  tab.click("Save")
+  tab.click("Play the room")
+  expect heading(tab) == "a".repeat(30) and orders(tab) == "DEAR ✓"
+  tab.click("Take it back")
+  expect tab.texts(css(".thought")) == ["b".repeat(80)]
+}
+
+test "saving without a change offers the link and the worksheet, and changes nothing" {
+  set_time_limit(120s)
+  tab = open_quietly("/#staff")
+  address = finish_dear(tab, "Mum")
+  tab.reload()
+  before = tab.stored_keys(:unsent).map(key => tab.stored(:unsent, key))
+  tab.click("Reword Mum")
+  tab.click("Save")
+  expect copied_address(tab) == address
+  expect listed(tab) == "Mum / DEAR: 1 of 1 given" and tab.is_visible("1 card")
+  expect tab.stored_keys(:unsent).map(key => tab.stored(:unsent, key)) == before
+
+  tab.click("Print a worksheet")
+  tab.set_printing(true)
+  expect tab.texts(css("h2, h3, ol b")) == ["Mum", "= DEAR", "Mum", "LADDER + CANE − CANDLE = DEAR"]
+}
+
+test "a friend's room can be reworded, and sent on" {
+  setter = open_quietly("/#staff", browser: "setter")
+  set_room(setter, ["PIRATE"], title: "Ahoy")
+  tab = open_quietly(copied_address(setter))
+  stock = shelves(tab)
+  tab.click("Staff Room")
+  retitle(tab, "Ahoy", "From Gran")
+
+  third = open_quietly(copied_address(tab), browser: "third")
+  expect heading(third) == "From Gran" and orders(third) == "PIRATE"
+  expect shelves(third) == stock and third.count(css(".shelf .tag")) == 10
+}
