@@ -1,5 +1,5 @@
-import test_tabs { BrowserTab, css }
-import ../steps { copied_address, give, listed, open_quietly, orders, set_room }
+import test_tabs { BrowserTab, css, wait }
+import ../steps { copied_address, forget, give, link_to, listed, open_quietly, orders, set_room }
 
 with test_tabs
 
@@ -160,4 +160,117 @@ test "a friend's room can be reworded, and sent on" {
   third = open_quietly(copied_address(tab), browser: "third")
   expect heading(third) == "From Gran" and orders(third) == "PIRATE"
   expect shelves(third) == stock and third.count(css(".shelf .tag")) == 10
+}
+
+fn refusal(tab: BrowserTab) -> Text { tab.texts(css("dialog [role=alert]")).join("") }
+
+test "a room that's given another's wording becomes one with it, and keeps the card of either" {
+  tab = open_quietly("/#staff")
+  played = each("Mum", "Mun")
+  for title in ["Mum", "Between", "Mun", "Last"] {
+    if title == played {
+      _ = finish_dear(tab, title)
+    } else {
+      set_room(tab, ["DEAR"], title: title)
+    }
+  }
+
+  retitle(tab, "Mun", "Mum")
+  tab.reload()
+  expect listed(tab)
+    == "Between / DEAR: 0 of 1 given / Mum / DEAR: 1 of 1 given / Last / DEAR: 0 of 1 given"
+  expect tab.is_visible("1 card")
+}
+
+test "another room's wording is refused while both have cards" {
+  tab = open_quietly("/#staff")
+  for title in ["Mun", "Mum"] { _ = finish_dear(tab, title) }
+
+  retitle(tab, "Mun", "Mum")
+  expect refusal(tab).starts_with("Another of your rooms") and tab.value(title_field) == "Mum"
+  tab.reload()
+  expect listed(tab) == "Mun / DEAR: 1 of 1 given / Mum / DEAR: 1 of 1 given"
+  expect tab.is_visible("2 cards")
+
+  forget(tab, "Mum")
+  retitle(tab, "Mun", "Mum")
+  expect listed(tab) == "Mum / DEAR: 1 of 1 given" and tab.is_visible("1 card")
+}
+
+test "when two tabs reword one room, the second is refused and the card stays with the first's" {
+  first = open_quietly("/#staff")
+  _ = finish_dear(first, "Mun")
+  second = open_quietly("/#staff")
+  second.click("Reword Mun")
+  second.type(title_field, each("Mum", "Mother"))
+  retitle(first, "Mun", "Mum")
+  second.click("Save")
+  expect refusal(second) == "This room has been reworded or forgotten in another tab."
+  second.reload()
+  expect listed(second) == "Mum / DEAR: 1 of 1 given"
+}
+
+test "a card that's made in another tab during the typing goes with the room" {
+  player = open_quietly(link_to("ladder+cane-candle=dear", title: "Mun"))
+  wait(5s)
+  tab = open_quietly("/#staff")
+  tab.click("Reword Mun")
+  tab.type(title_field, "Mum")
+  give(player, dear)
+  tab.click("Save")
+  wait(1s)
+  expect listed(tab) == "Mum / DEAR: 1 of 1 given"
+  expect heading(player) == "Mun" and orders(player) == "DEAR"
+}
+
+// A save in which the rooms at these addresses have each had DEAR given.
+fn cards_for(addresses: [Text]) -> Text {
+  rooms = addresses.map(address => "\"{address[2..]}\": [\"ladder+cane-candle=dear\"]")
+  `{"cards": {` + rooms.join(", ") + "}}"
+}
+
+test "a tab that missed another's cards doesn't lose them by rewording a room" {
+  tab = open_quietly("/#staff")
+  addresses = ["Mun", "Mum"].map(title => link_to("ladder+cane-candle=dear", title: title))
+  set_room(tab, ["DEAR"], title: "Mun")
+  tab.store(:unsent, "teapot-rebus", cards_for(addresses), is_heard: false)
+  retitle(tab, "Mun", "Mum")
+  expect refusal(tab).starts_with("Another of your rooms")
+
+  tab.type(title_field, "Mother")
+  tab.click("Save")
+  expect listed(tab) == "Mother / DEAR: 1 of 1 given / Mum / DEAR: 1 of 1 given"
+}
+
+test "a room that's listed only for its cards keeps its place too" {
+  tab = open_quietly("/#staff")
+  addresses = ["One", "Two", "Three"].map(title => link_to("ladder+cane-candle=dear", title: title))
+  tab.store(:unsent, "teapot-rebus", cards_for(addresses))
+  set_room(tab, ["DEAR"], title: "Second")
+  retitle(tab, "Two", "Second")
+  tab.reload()
+  expect tab.texts(css(".register li a")) == ["One", "Second", "Three"]
+    and tab.is_visible("3 cards")
+}
+
+test "a room keeps its card when the browser can't save the new wording" {
+  tab = open_quietly("/#staff")
+  _ = finish_dear(tab, "Mun")
+  tab.set_storage_full(true)
+  retitle(tab, "Mun", "Mother")
+  expect listed(tab) == "Mother / DEAR: 1 of 1 given"
+  tab.reload()
+  expect listed(tab) == "Mun / DEAR: 1 of 1 given"
+}
+
+test "rewording leaves the typing for a new room, and its link goes when that changes" {
+  tab = open_quietly("/#staff")
+  set_room(tab, ["DEAR"], title: "Mun")
+  tab.type("Order 1", "PIRA")
+  retitle(tab, "Mun", "Mum")
+  expect tab.value("Order 1") == "PIRA" and tab.is_visible("Copy link")
+
+  // This passes through PIRA, where the link comes back and mustn't take the focus.
+  tab.type("Order 1", "PIRATE")
+  expect tab.value("Order 1") == "PIRATE" and not tab.is_visible("Copy link")
 }

@@ -33,6 +33,7 @@ pub view StaffRoom() {
     @outcome = @typing.outcome()
     if @room is some(room) {
       progress.remember(room)
+      Window.focus("ready")
     } else if @outcome == :faulty {
       Window.focus_match("[aria-invalid=true]", 0)
     } else {
@@ -109,7 +110,7 @@ fn refusal(outcome: Outcome?, typing: Typing) -> Text {
 view Ready(room: Room) {
   var link = link_to(room.id())
 
-  <section id="ready" class="stack" aria-label="Your room" tabindex="-1" autofocus>
+  <section id="ready" class="stack" aria-label="Your room" tabindex="-1">
     <h3 class="as-typed" dir="auto">{room.title()}</h3>
     <p>
       "It has {room.answer.stock.size} objects. These are your sums, and any others that are right count too."
