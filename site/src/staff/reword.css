@@ -1,1 +1,2 @@
 form { max-width: none }
+p { margin: 0 }

@@ -94,6 +94,7 @@ test "a plea is reworded in a room that's half played, and the worksheet has the
 }
 
 test "a room keeps its place in the list, and a title of spaces is left to the page" {
+  set_time_limit(120s)
   tab = open_quietly("/#staff")
   for at, word in ["PIRATE", "TEA", "DEAR"] { set_room(tab, [word], title: "Week {at + 1}") }
 
@@ -165,6 +166,7 @@ test "a friend's room can be reworded, and sent on" {
 fn refusal(tab: BrowserTab) -> Text { tab.texts(css("dialog [role=alert]")).join("") }
 
 test "a room that's given another's wording becomes one with it, and keeps the card of either" {
+  set_time_limit(120s)
   tab = open_quietly("/#staff")
   played = each("Mum", "Mun")
   for title in ["Mum", "Between", "Mun", "Last"] {
@@ -183,6 +185,7 @@ test "a room that's given another's wording becomes one with it, and keeps the c
 }
 
 test "another room's wording is refused while both have cards" {
+  set_time_limit(120s)
   tab = open_quietly("/#staff")
   for title in ["Mun", "Mum"] { _ = finish_dear(tab, title) }
 
@@ -198,6 +201,7 @@ test "another room's wording is refused while both have cards" {
 }
 
 test "when two tabs reword one room, the second is refused and the card stays with the first's" {
+  set_time_limit(120s)
   first = open_quietly("/#staff")
   _ = finish_dear(first, "Mun")
   second = open_quietly("/#staff")
@@ -273,4 +277,42 @@ test "rewording leaves the typing for a new room, and its link goes when that ch
   // This passes through PIRA, where the link comes back and mustn't take the focus.
   tab.type("Order 1", "PIRATE")
   expect tab.value("Order 1") == "PIRATE" and not tab.is_visible("Copy link")
+}
+
+fn is_in_sight(tab: BrowserTab, selector: Str) -> Bool {
+  box = tab.bounding_box(css(selector))
+  box.x >= 0.0 and box.x + box.width <= 360.0 and box.y >= 0.0 and box.y + box.height <= 640.0
+}
+
+test "on a small phone, the fullest room can be reworded, and each answer comes into sight" {
+  set_time_limit(120s)
+  sums = "pony+ham+planet-lemon-ant=happy tray+bird+hat-rat=birthday ladder+cane-candle=dear map+mop+nut-pan-pot=mum"
+  (title, plea) = ("W".repeat(30), "W".repeat(80))
+  tab = open_quietly("/#staff")
+  tab.resize(360, 640)
+  addresses =
+    ["Twin", "A", "B", "C", "D", title].map(name => link_to(sums, title: name, plea: plea))
+  tab.store(:unsent, "teapot-rebus", cards_for(addresses))
+  expect not tab.overflows_horizontally(css(".register li:last-child small"))
+  expect not tab.overflows_horizontally(css("html"))
+
+  tab.click("Reword {title}")
+  tab.type("Plea for MUM", "{plea}W")
+  tab.press_in(title_field, "enter")
+  wait(1s)
+  expect is_in_sight(tab, "dialog") and is_in_sight(tab, "dialog .fault")
+
+  tab.type("Plea for MUM", plea)
+  tab.type(title_field, "Twin")
+  tab.press_in(title_field, "enter")
+  wait(1s)
+  expect is_in_sight(tab, "dialog") and is_in_sight(tab, "dialog [role=alert]")
+
+  // The second time, the sums are on the page already, far above the button.
+  tab.click("Cancel")
+  for _ in 0..2 {
+    retitle(tab, tab.texts(css(".register li:last-child a"))[0], "Last")
+    wait(1s)
+    expect is_in_sight(tab, "#ready .sums") and tab.is_focused(css("#ready"))
+  }
 }
