@@ -75,6 +75,8 @@ pub type Refusal = both_have_cards | gone
 // Files a room's cards, and its place in the list, under its new link. The cards go first and all
 // at once. A room that has any is listed anyway, so they can be found even if the list isn't saved.
 pub fn reword(room: Room, reworded: Room) {
+  proved require reworded.answer == room.answer
+
   (from, to) = (room.id(), reworded.id())
   if from == to { return }
 

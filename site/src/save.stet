@@ -98,6 +98,23 @@ pub fn Saved.forget(edit self, room: Room) {
 // Moves a room's cards to its new link. Another room may have that link already, and the two then
 // become one. Returns false if both have cards, since there's no keeping them all.
 pub fn Saved.reword(edit self, room: Room, reworded: Room) -> Bool {
+  proved require reworded.answer == room.answer
+  spec own = (old self).visit_to(room).cards
+  spec others = (old self).visit_to(reworded).cards
+  claim result == (room.id() == reworded.id() or own.is_empty() or others.is_empty())
+  claim if not result or room.id() == reworded.id() { identical(self, old self) }
+
+  // No card is lost, whichever of the two links it was made under.
+  claim if result and not own.is_empty() { @visit_to(reworded).cards == own }
+  claim if not others.is_empty() { @visit_to(reworded).cards == others }
+  claim if result and own.is_empty() and others.is_empty() { @visit_to(reworded).cards.is_empty() }
+
+  // The old link starts afresh, and no other room is touched.
+  claim if result and room.id() != reworded.id() { not @cards.has(room.id()) }
+  claim every id: Text {
+    id == room.id() or id == reworded.id() or @cards.get(id) == (old @cards).get(id)
+  }
+
   (from, to) = (room.id(), reworded.id())
   if from == to or not @cards.has(from) { return true }
 
@@ -108,6 +125,13 @@ pub fn Saved.reword(edit self, room: Room, reworded: Room) -> Bool {
   // The map is rebuilt since its order is the album's.
   var cards = Map<Text, List<Text>>()
   for id, written in @cards {
+    invariant not cards.has(from) and (_rest.has(from) or cards.get(to) == kept)
+    invariant every other: Text {
+      other == from
+        or other == to
+        or cards.get(other) == if _rest.has(other) { none } else { @cards.get(other) }
+    }
+
     if id == from { cards[to] = kept } else if id != to { cards[id] = written }
   }
 

@@ -90,11 +90,16 @@ pub fn wording_of(room: Room) -> Wording {
 // The sums and decoys are carried over and not chosen again, since a friend's link may have others
 // than this page would choose. Returns none if the wording is too long.
 pub fn reworded(room: Room, wording: Wording) -> Room? {
+  // The orders, their sums and the shelves are all as they were.
+  claim if result is some(after) { after.answer == room.answer }
+
   var written = written_for(room)
   written.title = wording.title
   for at in 0..written.orders.size { written.orders[at].plea = wording.pleas[at] }
 
-  room_at(encoded(written))
+  after = try room_at(encoded(written))
+  if after.answer != room.answer { panic("a room's wording has no bearing on its stock") }
+  after
 }
 
 spec fn is_within_limits(room: Room) -> Bool {

@@ -64,6 +64,8 @@ pub fn Typing.outcome(self) -> Outcome {
 
 // A set room with the wording that's typed for it, or none if any of that is too long.
 pub fn reworded(room: Room, typed: Wording) -> Room? {
+  claim if result is some(after) { after.answer == room.answer }
+
   // A link that was made by hand might not be written out the same way again.
   if typed == link.wording_of(room) { return room }
   link.reworded(room, Wording {
