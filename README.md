@@ -15,6 +15,10 @@ It's written in Stet, whose pages are experimental, and it has been tried only i
     stet test
     stet release        # writes the site to site/dist, which works in any folder
 
+## A question for the owner
+
+What should happen when a room is reworded to match another in the list, so that both would have one link? For now they become one room, unless both have cards. Then the wording is refused, since rewording must never lose a card.
+
 ## Rules that the owner has settled
 
 - A card lasts only as long as its order. Taking the order back deletes the card at once, and that's the only way out of a dead end.
@@ -32,7 +36,7 @@ In the Staff Room, anyone can set a room of their own words and send it.
 - **Refusing.** If there are no such sums, the page names every word that can't be stocked even alone, or else the first that can't be stocked with those above it. It answers within three seconds.
 - **Sending.** The setter sees the sums, and can copy the link, play the room, or print a worksheet, which has its answers on a separate sheet. These are put away as soon as the typing changes. The link carries the whole room. One that can't be read, or whose room breaks these limits, gets the spilled-tea page and saves nothing.
 - **Playing.** Every rule of the other rooms applies, and any right sum counts. The title and pleas show as plain text, just as typed, and the page supplies any that are missing. Finishing leads to the Staff Room.
-- **Keeping.** Each set room has its own progress, and its cards join the album. The Staff Room lists each room that was set or opened in this browser, once. Forgetting one, after confirming, removes it and its cards. A room is known by its link, so a different title or plea makes another room. If one is forgotten while another tab has it open, it starts afresh there, and is listed again once an order is given.
+- **Keeping.** Each set room has its own progress, and its cards join the album. The Staff Room lists each room that was set or opened in this browser, once. Forgetting one, after confirming, removes it and its cards. A room is known by its link, so setting the same words with a different title or plea makes another room. If one is forgotten while another tab has it open, it starts afresh there, and is listed again once an order is given.
 - **Phones.** At 360 by 640, a room opens with two whole shelves in sight, and each shelf can be scrolled clear of the blackboard. To leave space, a title scrolls after two lines, and a plea after five. A finished room shows its last card, which may cover the second shelf if it has too many objects for one row.
 
 ### Rewording
@@ -42,8 +46,8 @@ Each room in the list has **Reword**, even one that a friend sent.
 - **Typing.** The title and each order's plea can be edited, within the limits above, and the orders can't. One that the page supplied shows as empty. Text that's too long is refused beside its field, and the typing is kept. **Cancel** or Escape leaves the room as it was.
 - **Saving.** The room keeps its orders, its shelves, its cards and its place in the list. Its sums, link and worksheet are then offered in place of any other room's, until the typing for a new room changes. Saving without a change offers the same, and changes nothing.
 - **Links.** The room gets a new link. If it was set in the Staff Room, that's the link which typing it that way would have given. The old link opens with the old wording and starts afresh, as a forgotten room's does, even in a tab that has it open.
-- **Two rooms alike.** The new link may be that of another room in the list. The two then become one, in the reworded room's place, with whichever's cards there are. If both have cards, some would be lost, so the wording is refused until one room is forgotten.
-- **Another tab.** Saving is refused if the room has meanwhile been reworded or forgotten in another tab.
+- **Two rooms alike.** The new link may be that of another room in the list. The two then become one, in the reworded room's place, with the cards of whichever has any. If both have cards, some would be lost, so the wording is refused until one room is forgotten.
+- **Another tab.** New wording is refused if the room has meanwhile been reworded or forgotten in another tab.
 - **Phones.** All of this can be done at 360 by 640.
 
 ### These must always hold
@@ -70,13 +74,15 @@ These are proved for every input, for calls that return. A repeated letter count
 | A letter of the order is marked as found as many times as both the order and the remainder have it. | play/marks.stet |
 | A room is replayed from its own saved cards. That makes none up, and passes over one only if it can't be read or breaks a rule. | visit.stet, save.stet |
 | The cards that count for a room never share an object or an order, and a box has at most four. The next box is the first that has fewer. Saving a room records all its cards, forgetting one removes them, and both leave the other rooms' as they were. No two rooms share a save, and a set room's is named by its whole link. No handler forgets a room until a question has been answered yes. | save.stet, room.stet, staff/link.stet, app.stet |
+| When a room's cards are moved to its new link, it has just the same ones there, and none are left under the old link. If another room has that link and has cards, those are kept instead, and the move is refused just when both have some. A refusal or an unchanged link leaves the saved cards as they were, and no third room's are ever touched. | save.stet |
 | Words are stocked just when each can have a sum of at most five objects, with none shared and none that alone spells one of them. The sums that are chosen are such, and no others have fewer objects in all. A refusal names just the words that can't be stocked alone, or if there are none, the first that can't be with those above it. | staff/stocking.stet |
 | Typing in which no fault was found gets a link just when it has a word and its words can be stocked. Finding the faults is only tested. | staff/typing.stet |
 | Once it's trimmed and in lower case, a friend's guess is right just when it's the card's word. Otherwise it's an anagram if it has precisely the letters that the sum leaves, and wrong if it hasn't. The jumbled clue has the word's letters, and doesn't spell it unless they're all alike. | cards/puzzle.stet |
 
-Three more are proved only because they're checked on every call:
+Four more are proved only because they're checked on every call:
 - Every room and box is stocked so that all its orders can be made without reusing an object. A room is made only if its answers can all be played (room.stet).
 - A room from any link has one to four orders of 3 to 8 letters, sums of at most five, the first of 10, 15 and 20 objects that's enough, and no object that alone spells an order. Its title and pleas fit their limits, though how characters are counted is only tested (staff/link.stet).
+- A reworded room has the same orders, sums and shelves. Saving would panic otherwise, before it changed anything (staff/link.stet).
 - Every box has four orders. Stocking would panic otherwise (lost_property.stet).
 
 ### Where the proofs stop
@@ -91,6 +97,7 @@ Three more are proved only because they're checked on every call:
 - That rooms keep their orders and stock, which saved progress relies on. Those 105 boxes are pinned in pinned_boxes.txt, and have every word and object among them. A save of the whole story is pinned too.
 - That the solver returns, and doesn't panic. It's compared with trying every sum, in every position of the six rooms and of four boxes.
 - That the link which the Staff Room makes can be read back, with the same words, title and pleas, and that the same typing gives the same one. One link is pinned with its shelves.
+- That rewording gives the link its new title and pleas, holds them to the limits for setting a room, and gives the link that setting would. That it's refused for a room that has gone in another tab. That the old link still opens as it did, and that the room keeps its place in the list and its cards theirs in the album.
 - That the list has each room once, that a damaged link saves nothing, and what the worksheet has on it. The fullest one fits a sheet.
 - That a card survives being saved or put in a link, and that the album has those of every room.
 - That cards outlast a crash, which a test imitates by undoing the browser's ordinary writes, and that a save from an earlier release is carried over.
@@ -104,12 +111,12 @@ How the drawings look was judged by eye, and a worksheet printed from Chromium c
 
 ## The code
 
-In site/src, school.stet has the story, lost_property.stet stocks the boxes, progress.stet keeps the cards in the browser, and save.stet says which of them count. play/ is a room's screen, with its state in game.stet. cards/ has the picture cards, staff/ has the Staff Room with its stocking and links, art/ has the drawings, and proofs/ has the solver's lemmas.
+In site/src, school.stet has the story, lost_property.stet stocks the boxes, progress.stet keeps the cards in the browser, and save.stet says which of them count. play/ is a room's screen, with its state in game.stet. cards/ has the picture cards, staff/ has the Staff Room with its stocking, links and rewording, art/ has the drawings, and proofs/ has the solver's lemmas.
 
 Cards are saved in the storage area `:unsent`. Earlier releases used `:local`, which stands in while there's no readable save in `:unsent`, and is never written. So one of those releases won't show the cards made since, and this one ignores what it saves from then on. The list of set rooms is saved beside the cards, under a key of its own.
 
 The page uses Stet's look, icons, tabs, dialogs and toasts, and extra/sortable for the letters that a friend rearranges. It leaves out these:
 - extra/sortable for the line, since reordering a line can't change its remainder, and could only get it refused.
-- extra/data_table for the list of set rooms, which has only links, with nothing to sort or filter.
+- extra/data_table for the list of set rooms, which has only links and buttons, with nothing to sort or filter.
 - Tooltips, since every object's name has to be in sight at once.
 - Shortcuts, since there are only three commands, and they're side by side.
