@@ -60,26 +60,28 @@ Each room in the list has **Reword**, even one that a friend sent.
 
 ## The rules, and what's proved
 
-These are proved for every input, for calls that return. A repeated letter counts each time.
+Each rule here is proved for every input, provided that its code doesn't hang or panic. That the page uses the rules rightly is mostly only tested, as "Where the proofs stop" explains. A repeated letter counts each time.
 
 | Rule | Where, in site/src |
 |-|-|
 | Subtraction removes exactly the named letters. It's refused if any is missing, and otherwise allowed. | letters.stet |
 | A line is worked from left to right. It never owes a letter, even for a step, and never has an object twice. Adding an object, changing its sign (which moves it to the end) or taking it out is refused for no other reason, and a refusal changes nothing. The last object can always be taken out. | rebus.stet |
 | A line becomes a card just when its remainder has precisely the word's letters, in any arrangement. No card has a wrong sum, even one from a link or a save. | card.stet |
-| A line that spells the chosen order gives that one, if it's waiting, even where another is its anagram. Otherwise it gives the first waiting order that it spells, if there is one. No handler passes `progress.give` a card that wasn't chosen so. | visit.stet, app.stet |
+| A line that spells the chosen order gives that one, if it's waiting, even where another is its anagram. Otherwise it gives the first waiting order that it spells, if there is one. The page gives only an order that was picked in this way. | visit.stet, app.stet |
 | An order is accepted just when it's waiting to be given and all its objects are still in the room. Matron takes those and no others. No object is used for two of a room's orders. Taking a card back removes that card and no other, not even another sum for the same order. | visit.stet |
 | The solver finds a way to finish a room whenever there is one, and it keeps the cards that are already made. The room can still be finished after following a hint. | solver.stet |
 | A dead end is reported just when the cards that are made leave no way to finish the room, and it names the first card after which that was so. If the room could be finished before the latest card, then that's the one named, and taking it back ends the dead end. | solver.stet |
 | A letter of the order is marked as found as many times as both the order and the remainder have it. | play/marks.stet |
-| A room is replayed from its own saved cards. That makes none up, and passes over one only if it can't be read or breaks a rule. | visit.stet, save.stet |
-| The cards that count for a room never share an object or an order, and a box has at most four. The next box is the first that has fewer. Saving a room records all its cards, forgetting one removes them, and both leave the other rooms' as they were. No two rooms share a save, and a set room's is named by its whole link. No handler forgets a room until a question has been answered yes. | save.stet, room.stet, staff/link.stet, app.stet |
-| When a room's cards are moved to its new link, it has just the same ones there, and none are left under the old link. If another room has that link and has cards, those are kept instead, and the move is refused just when both have some. A refusal or an unchanged link leaves the saved cards as they were, and no third room's are ever touched. | save.stet |
-| Words are stocked just when each can have a sum of at most five objects, with none shared and none that alone spells one of them. The sums that are chosen are such, and no others have fewer objects in all. A refusal names just the words that can't be stocked alone, or if there are none, the first that can't be with those above it. | staff/stocking.stet |
-| Typing in which no fault was found gets a link just when it has a word and its words can be stocked. Finding the faults is only tested. | staff/typing.stet |
+| A room opens with its own saved cards and no others. One is left out only if it can't be read or breaks a rule. | visit.stet, save.stet |
+| The saved cards that count for a room never share an object or an order, and a box has at most four. The next box is the first that has fewer. That the album and the next box count every good card is only tested. | save.stet |
+| Saving a room records all its cards, and forgetting one removes them. Neither touches another room's. No two rooms share a save, and each link has its own. | save.stet, room.stet, staff/link.stet |
+| A room is forgotten only after a question has been answered yes. That it's the room which was asked about is only tested. | app.stet |
+| Moving a reworded room's cards to its new link loses none, and leaves none under the old link. If another room has the new link, its cards are kept too, so the move is refused just when both rooms have some. A refusal or an unchanged link changes no cards, and no third room's are ever touched. | save.stet |
+| Words are stocked just when each can have a sum of at most five objects, with no object shared and none that alone spells one of the words. The chosen sums keep to that, with as few objects in all as can be. A refusal names just the words that can't be stocked alone, or if there are none, the first that can't be stocked with those above it. | staff/stocking.stet |
+| Typing in which no fault was found gets a link just when it has a word and its words can be stocked. Finding the faults is only tested, and so is that the link opens with what was typed. | staff/typing.stet |
 | Once it's trimmed and in lower case, a friend's guess is right just when it's the card's word. Otherwise it's an anagram if it has precisely the letters that the sum leaves, and wrong if it hasn't. The jumbled clue has the word's letters, and doesn't spell it unless they're all alike. | cards/puzzle.stet |
 
-Four more are proved only because they're checked on every call:
+Four more rules hold because they're checked on every call, and a room that fails is refused or causes a panic. That good rooms pass these checks is only tested.
 - Every room and box is stocked so that all its orders can be made without reusing an object. A room is made only if its answers can all be played (room.stet).
 - A room from any link has one to four orders of 3 to 8 letters, sums of at most five, the first of 10, 15 and 20 objects that's enough, and no object that alone spells an order. Its title and pleas fit their limits, though how characters are counted is only tested (staff/link.stet).
 - A reworded room has the same orders, sums and shelves. Saving would panic otherwise, before it changed anything (staff/link.stet).
@@ -87,9 +89,11 @@ Four more are proved only because they're checked on every call:
 
 ### Where the proofs stop
 
-- No claim says what a view draws, or that a handler passes these rules the right line, order or guess. The two claims about handlers assume Stet's experimental model of pages.
+- What the page draws is only tested, and so is that each button hands these rules the right line, order, guess or room. The two rules in app.stet also rely on Stet's experimental model of pages.
+- The rules on saving, forgetting and moving cards are about the save as the page holds it in memory. The code that applies them and writes to the browser (progress.stet) is only tested, and so is reading a card back. So it's tested, and not proved, that your cards are still there after a reload or a rewording.
+- Nothing is proved about the Staff Room's list of rooms.
 - A tab that missed another's order can play on past a dead end. Taking back the named card may then not be enough, and the next wrong turn is named.
-- Stocking a box is too slow to do for every saved box as the page opens. So the album, the count of cards and the next box replay the story's rooms in full, but replay a box as if it had every object and every word that a box might. If a save is edited by hand to give a box another's cards, they count until that box is opened, which removes them.
+- A box's saved cards are checked against its own shelves and orders only when it's opened, since checking every box would be slow. So if a save is edited by hand to give a box another's cards, they count for the album and the next box until that box is opened, which removes them.
 
 ## What's only tested
 
