@@ -15,10 +15,6 @@ It's written in Stet, whose pages are experimental, and it has been tried only i
     stet test
     stet release        # writes the site to site/dist, which works in any folder
 
-## A question for the owner
-
-What should happen when a room is reworded to match another in the list, so that both would have one link? For now they become one room, unless both have cards. Then the wording is refused, since rewording must never lose a card.
-
 ## Rules that the owner has settled
 
 - A card lasts only as long as its order. Taking the order back deletes the card at once, and that's the only way out of a dead end.
@@ -26,6 +22,10 @@ What should happen when a room is reworded to match another in the list, so that
 - Saved cards are set aside without a word. A save that can't be read is passed over, though the browser keeps a copy, and opening a box deletes any cards saved for it that don't fit its stock.
 - A box may allow a sum of one object. About one in forty does, such as box 33, which asks for ACT and has a CAT.
 - A tab that missed a dead end isn't refused its next order, so there may be two cards to take back.
+- A room that's reworded to match another becomes one with it, without a warning, and is refused if both have cards.
+- Going Back to a reworded room's old link opens it afresh, like any old link.
+- If storage is all but full, a rewording may be half saved. The page says that it couldn't save, and no card is lost.
+- Just after a crash, the front page may open at a finished room.
 
 ## Setting a room
 
