@@ -301,6 +301,45 @@ test "on a small phone, each of four shelves can be scrolled clear, however long
   expect were_seen == [true, true, true, true]
 }
 
+// Whether every match is wholly in the window, and not cut off by the easel's edge.
+fn is_on_show(tab: BrowserTab, selector: Str, width: Int, height: Int) -> Bool {
+  easel = tab.bounding_box(css(".easel"))
+  (top, bottom) = (max(easel.y, 0.0), min(easel.y + easel.height, F64(height)))
+  tab.bounding_boxes(css(selector)).all(box => {
+    box.x >= 0.0
+      and box.x + box.width <= F64(width)
+      and box.y >= top
+      and box.y + box.height <= bottom
+  })
+}
+
+const whole_blackboard = "[role=tab], .line, .remainder, .blackboard footer > *"
+
+test "in a short window, a set room's refusal is in sight, and its last shelf can be used" {
+  set_time_limit(120s)
+  (width, height) = each((360, 560), (360, 500), (375, 553), (1366, 650))
+  tab = open_quietly(link_to(four_shelves))
+  tab.resize(width, height)
+  tab.click("Subtract pan")
+  expect status(tab) == "To subtract PAN, you'd be short of P, A and N."
+  expect tab.texts(css(".blackboard footer button")) == ["Hint", "Wipe", "Rattle the lid"]
+  expect is_on_show(tab, whole_blackboard, width, height)
+
+  tab.scroll_by(css("html"), 0.0, 2000.0)
+  expect shelves_in_sight(tab)[3]
+  give(tab, "+tray +bird +hat -rat")
+  expect orders(tab) == "HAPPY, MUM, DEAR, BIRTHDAY ✓"
+}
+
+test "in a short window, the Kitchen's line and refusal are in sight" {
+  set_time_limit(120s)
+  tab = open_quietly("/#kitchen")
+  tab.resize(360, 560)
+  line_up(tab, "+plate -hat")
+  expect line(tab) == "PLATE" and status(tab) == "To subtract HAT, you'd be short of H."
+  expect is_on_show(tab, whole_blackboard, 360, 560)
+}
+
 test "a thing has its own picture on the shelf, the blackboard, the tray and the card" {
   tab = open_quietly("/")
   wings = picture_of(:bat)[0].path
