@@ -5,6 +5,7 @@ The headmaster has become a teapot, and can only give orders by rattling his lid
 - The story has 22 orders in six rooms. Lost Property has as many more as you like, in numbered boxes that are the same for everyone.
 - In the **Staff Room**, you can set a room of your own words, reword it, and send it or print it.
 - **Hint** points out one object at a time. If a right sum uses up something that another order needs, the page says so, and you can take it back.
+- In any window of at least 360 by 500, the orders, the line, the message and the buttons stay in sight while you use the shelves, and each shelf can be scrolled clear of them. A line that's too long for the space scrolls within the blackboard. That size is the part of the window which the page gets.
 - Each solved rebus becomes a picture card. Send its link for a friend to decode, save it as an SVG picture, or print them all. Taking an order back removes its card, but links that you've sent still work.
 - Cards are kept in the browser, where they outlast a crash, and there's no server. A link holds its card's or its room's answers, encoded but not secret.
 
@@ -107,6 +108,7 @@ Four more rules hold because they're checked on every call, and a room that fail
 - That cards outlast a crash, which a test imitates by undoing the browser's ordinary writes, and that a save from an earlier release is carried over.
 - That the printed album and a saved picture leave out the answers. The album is read back under Chromium's print styles.
 - What the page draws and what its buttons do. Page tests play the whole story, read back the blackboard and the cards, and try several tabs, damaged saves and a phone's screen.
+- That the blackboard stays in sight and each shelf can be scrolled clear of it, in 24 windows from 360 by 500 to 1920 by 1080, with lines of 1, 5 and 20 objects.
 - That a card of up to 15 objects shows its whole sum, that the blackboard doesn't cover the shelf button that Tab reaches, and that the page's own links lead to real screens.
 
 Speed was measured by hand. Stocking took at most 0.35 s in Chromium for the hardest words that a search found, and 1.2 s with the processor slowed four times. A hint took about 50 ms in the slowest of 386 large set rooms, but a link made by hand, with 20 objects chosen to overlap, could take a few seconds.

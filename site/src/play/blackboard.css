@@ -7,7 +7,13 @@
   color: var(--chalk);
 }
 
-.blackboard :global([role="tablist"]) { --foreground: var(--gold); border-color: #fff3; box-shadow: none; justify-content: center }
+/* Where the easel is short of space, only the sum gives way. It scrolls, and starts at its end,
+   which is where a press shows. */
+.blackboard, .blackboard :global([role="tabpanel"]) { display: flex; flex-direction: column; min-height: 0 }
+.scroller { display: flex; flex-direction: column-reverse; overflow: hidden auto; scrollbar-color: #fff7 transparent }
+.scroller > * { flex: none }
+
+.blackboard :global([role="tablist"]) { --foreground: var(--gold); flex: none; flex-wrap: wrap; border-color: #fff3; box-shadow: none; justify-content: center }
 .blackboard :global([role="tab"]) { color: #c3d0c6; font: 700 15px var(--font-letters); letter-spacing: 0.08em }
 .blackboard :global([role="tab"][aria-selected="true"]) { color: var(--gold); border-color: var(--gold) }
 
@@ -41,14 +47,18 @@ footer :is(button, a):not(.primary) { border: 1px solid #fff7; background: none;
 footer :is(button, a):not(.primary):hover { background: #fff2 }
 .objection { color: var(--pink-chalk); animation: shake 0.3s }
 
-@media (max-width: 760px) {
+/* A long line has many letters left over, which take less height if they're spread out. */
+.scroller:has(li:nth-child(8)) .spare { max-width: 40rem }
+.scroller:has(li:nth-child(8)) + footer p { flex-basis: 100% }
+
+@media (max-width: 760px), (max-height: 599px) {
   .blackboard { padding: 0 6px 6px; border-width: 4px; font-size: 13px; line-height: 1.25 }
   .blackboard :global([role="tab"]) { min-height: 30px; padding: 0; font-size: 12px; letter-spacing: 0 }
   .blackboard :global([role="tablist"]) { gap: 0; justify-content: space-evenly }
   .blackboard :global([role="tabpanel"]) { margin: 0; padding: 0 }
   .sum, .line, .line li { gap: 4px }
   .sum { min-height: 0; padding: 3px 0 }
-  .sum:has(:global(.face)) ~ footer :global(svg) { display: none }
+  .scroller:has(:global(.face)) ~ footer :global(svg) { display: none }
   .sum :global(.face) { --card-picture: 44px }
   .tile { height: 1.55em }
   .line .prompt { padding: 3px 14px }

@@ -39,9 +39,11 @@ pub view Blackboard(game: game) {
 view Working(game: game) {
   live is_right = game.line.spells(game.word)
 
-  <div class="sum">
-    <Line game={game}/>
-    <Remainder game={game}/>
+  <div class="scroller">
+    <div class="sum">
+      <Line game={game}/>
+      <Remainder game={game}/>
+    </div>
   </div>
   <footer>
     <p role="status" class.objection={game.objection is not none}>
@@ -137,7 +139,7 @@ view DeadEnd(game: game, word: Str) {
 view Given(game: game, card: Card) {
   var is_sending = false
 
-  <div class="sum"><CardFace card={card}/></div>
+  <div class="scroller"><div class="sum"><CardFace card={card}/></div></div>
   if @is_sending { <SendDialog card={card} on.close={@is_sending = false}/> }
   <footer>
     <p role="status">"{capitals(card.word)}! Matron keeps the objects, and you keep the card."</p>

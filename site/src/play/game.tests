@@ -340,7 +340,7 @@ test "in a short window, the Kitchen's line and refusal are in sight" {
   expect is_on_show(tab, whole_blackboard, 360, 560)
 }
 
-// The widths are on both sides of each change of layout. Each order has eight letters.
+// The sizes are on both sides of each change of layout. Each order has eight letters.
 test "in any window from 360 by 500, each shelf can be used with the blackboard in sight" {
   set_time_limit(240s)
   tab = open_quietly(link_to(long_orders))
@@ -352,24 +352,24 @@ test "in any window from 360 by 500, each shelf can be used with the blackboard 
   tab.click("Rattle the lid")
   wait(1s)
   for width in [360, 760, 761, 1180, 1181, 1920] {
-    for height in [500, 599, 700, 1080] {
+    for height in [500, 599, 600, 1080] {
       tab.resize(width, height)
       for at in 0..4 {
         tab.scroll_by(css("html"), 0.0, tab.bounding_boxes(css(".shelf"))[at].y - 4.0)
         expect shelves_in_sight(tab)[at]
-        expect is_on_show(tab, "[role=tab], .sum, .blackboard footer > *", width, height)
+        expect is_on_show(tab, "[role=tab], .scroller, .blackboard footer > *", width, height)
       }
 
       // A long line may scroll, but what the last press did is in sight.
-      expect is_within_sum(tab, ".line li:last-child") and is_within_sum(tab, ".remainder")
-      expect count > 5 or is_within_sum(tab, ".line")
+      expect is_scrolled_to(tab, ".line li:last-child") and is_scrolled_to(tab, ".remainder")
+      expect count > 5 or is_scrolled_to(tab, ".line")
       expect not tab.overflows_horizontally(css("html"))
     }
   }
 
   tab.resize(360, 500)
-  tab.scroll_by(css(".sum"), 0.0, -2000.0)
-  expect is_within_sum(tab, ".line li:first-child")
+  tab.scroll_by(css(".scroller"), 0.0, -2000.0)
+  expect is_scrolled_to(tab, ".line li:first-child")
 }
 
 const long_orders = """
@@ -377,9 +377,9 @@ const long_orders = """
   book+ant+oven-van=notebook
   """
 
-fn is_within_sum(tab: BrowserTab, selector: Str) -> Bool {
-  (sum, box) = (tab.bounding_box(css(".sum")), tab.bounding_box(css(selector)))
-  box.y >= sum.y and box.y + box.height <= sum.y + sum.height
+fn is_scrolled_to(tab: BrowserTab, selector: Str) -> Bool {
+  (frame, box) = (tab.bounding_box(css(".scroller")), tab.bounding_box(css(selector)))
+  box.y >= frame.y and box.y + box.height <= frame.y + frame.height
 }
 
 test "a thing has its own picture on the shelf, the blackboard, the tray and the card" {

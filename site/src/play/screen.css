@@ -1,10 +1,11 @@
-.room { display: grid; grid-template: 1fr auto / minmax(0, 1fr); flex: 1 }
+.room { display: flex; flex: 1; flex-direction: column }
 
 .stage {
   --wall: #7fa58c;
   --pattern: repeating-linear-gradient(90deg, #fff2 0 26px, transparent 0 30px, #fff2 0 32px, transparent 0 64px);
   position: relative;
   display: grid;
+  flex: 1;
   grid-template-columns: minmax(0, 4fr) minmax(0, 6fr);
   gap: 24px;
   padding: 14px var(--margin);
@@ -44,13 +45,14 @@
 
 @media (max-width: 760px) {
   .stage { grid-template-columns: minmax(0, 1fr); align-content: start; gap: 0; padding-block: 4px }
-  .easel { padding-block: 3px }
 }
 
-/* On a phone, the sum stays in sight while the shelves scroll. Its height varies, so it always
-   leaves space for a shelf above it, and the keyboard's focus is scrolled into that space. */
-@media (max-width: 760px) and (min-height: 600px) {
+@media (max-width: 760px), (max-height: 599px) { .easel { padding-block: 3px } }
+
+/* The blackboard stays in sight while the shelves scroll. Its height varies, so it always leaves
+   space for a shelf above it, and the keyboard's focus is scrolled into that space. */
+@media screen and (min-height: 500px) {
   .room { --tallest-easel: calc(100dvh - 160px) }
-  .easel { position: sticky; bottom: 0; z-index: 3; max-height: var(--tallest-easel); overflow-y: auto }
+  .easel { position: sticky; bottom: 0; z-index: 3; display: flex; flex-direction: column; max-height: var(--tallest-easel); overflow-y: auto }
   .stage :global(button) { scroll-margin-bottom: calc(var(--tallest-easel) + 8px) }
 }
