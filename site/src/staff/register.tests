@@ -1,4 +1,4 @@
-import test_tabs { css, wait }
+import test_tabs { BrowserTab, css, wait }
 import ../steps { follow_hints, forget, give, link_to, listed, open_quietly, orders, set_room }
 
 with test_tabs
@@ -98,4 +98,38 @@ test "a room that's the first thing opened after a crash is listed" {
   wait(5s)
   tab.click("Staff Room")
   expect listed(tab) == "Old / DEAR: 0 of 1 given / New / DEAR: 0 of 1 given"
+}
+
+fn rows(tab: BrowserTab) -> List<Text> { tab.texts(css(".register li > div")) }
+
+// What Forget's question says, without the marks that keep a plea's direction to itself.
+fn question(tab: BrowserTab) -> Text {
+  tab.texts(css("dialog h2, dialog p")).join(" ").replace("\u{2068}", "").replace("\u{2069}", "")
+}
+
+fn press_forget(tab: BrowserTab, row: Int) {
+  tab.click(css(".register li:nth-child({row}) button:last-child"))
+}
+
+const usual_title = "A Note from the Staff Room"
+const warning = "Its cards will go too, and its link will start afresh."
+
+test "rooms that differ only in their pleas can be told apart, in the list and in Forget's question" {
+  tab = open_quietly("/#staff")
+  for plea in ["For Ann", "For Ben", ""] {
+    tab.type("Plea 1", plea)
+    set_room(tab, ["DEAR"])
+    if plea != "For Ann" { continue }
+    tab.click("Play the room")
+    give(tab, "+ladder +cane -candle")
+    tab.click("Staff Room")
+  }
+
+  ann = "{usual_title} DEAR: 1 of 1 given DEAR: For Ann"
+  plain = "{usual_title} DEAR: 0 of 1 given"
+  expect rows(tab) == [ann, "{usual_title} DEAR: 0 of 1 given DEAR: For Ben", plain]
+  press_forget(tab, 2)
+  expect question(tab) == "Forget “{usual_title}”? DEAR: 0 of 1 given DEAR: For Ben {warning}"
+  tab.click("Forget it")
+  expect rows(tab) == [ann, plain] and tab.is_visible("1 card")
 }
