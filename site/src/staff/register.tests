@@ -1,5 +1,7 @@
 import test_tabs { BrowserTab, css, wait }
+import ../card { Card }
 import ../steps { follow_hints, forget, give, link_to, listed, open_quietly, orders, set_room }
+import ./link
 
 with test_tabs
 
@@ -132,4 +134,60 @@ test "rooms that differ only in their pleas can be told apart, in the list and i
   expect question(tab) == "Forget “{usual_title}”? DEAR: 0 of 1 given DEAR: For Ben {warning}"
   tab.click("Forget it")
   expect rows(tab) == [ann, plain] and tab.is_visible("1 card")
+}
+
+table Plea   | text: Str {
+  untyped    | ""
+  short      | "For Ann"
+  markup     | "<i>Smile!</i> 🎂"
+  hebrew     | "שלום!"
+  like_usual | "There is more. I am only the teapot."
+}
+
+const birthday = """
+  pony+ham+planet-lemon-ant=happy tray+bird+hat-rat=birthday ladder+cane-candle=dear
+  map+mop+nut-pan-pot=mum
+  """
+
+test "a row and Forget's question show each plea that was typed, with its order, and no other" (
+  pleas: [Plea; 4],
+  last: u8,
+) {
+  set_time_limit(120s)
+  answers = birthday.words().list().filter_map(Card.read)[..=last % 4]
+  tab = open_quietly("/#{link.address_of("Gran", pleas.map(plea => "{plea.text}"), answers)}")
+  tab.click("Staff Room")
+
+  orders = ["HAPPY", "BIRTHDAY", "DEAR", "MUM"][..answers.size]
+  var expected = "{orders.join(", ")}: 0 of {orders.size} given"
+  for at, order in orders {
+    if pleas[at] != :untyped { expected.add(" {order}: {pleas[at].text}") }
+  }
+
+  expect rows(tab) == ["Gran {expected}"]
+  tab.click("Forget Gran")
+  expect question(tab) == "Forget “Gran”? {expected} {warning}"
+}
+
+test "on a small phone, the longest pleas are shown whole, and every button can be reached" {
+  set_time_limit(120s)
+  tab = open_quietly("/#staff")
+  tab.resize(360, 560)
+  long = "W".repeat(80)
+  for at, plea in [Plea.markup.text, long, long, long] { tab.type("Plea {at + 1}", plea) }
+  set_room(tab, ["HAPPY", "BIRTHDAY", "DEAR", "MUM"])
+
+  pleas = "HAPPY: {Plea.markup.text} BIRTHDAY: {long} DEAR: {long} MUM: {long}"
+  expected = "HAPPY, BIRTHDAY, DEAR, MUM: 0 of 4 given {pleas}"
+  expect rows(tab) == ["{usual_title} {expected}"]
+  tab.click("Reword {usual_title}")
+  tab.click("Cancel")
+  for answer in ["Keep it", "Forget it"] {
+    press_forget(tab, 1)
+    expect question(tab) == "Forget “{usual_title}”? {expected} {warning}"
+    expect not tab.overflows_horizontally(css("html, .register li, .register p, dialog, dialog p"))
+    tab.click(answer)
+  }
+
+  expect listed(tab) == ""
 }
