@@ -102,12 +102,14 @@ test "a room that's the first thing opened after a crash is listed" {
   expect listed(tab) == "Old / DEAR: 0 of 1 given / New / DEAR: 0 of 1 given"
 }
 
-fn rows(tab: BrowserTab) -> List<Text> { tab.texts(css(".register li > div")) }
+// Drops the marks that keep a plea's direction to itself, which can't be seen.
+fn as_seen(text: Str) -> Text { text.replace("\u{2068}", "").replace("\u{2069}", "") }
 
-// What Forget's question says, without the marks that keep a plea's direction to itself.
-fn question(tab: BrowserTab) -> Text {
-  tab.texts(css("dialog h2, dialog p")).join(" ").replace("\u{2068}", "").replace("\u{2069}", "")
+fn rows(tab: BrowserTab) -> List<Text> {
+  tab.texts(css(".register li > div")).map(row => as_seen(row))
 }
+
+fn question(tab: BrowserTab) -> Text { as_seen(tab.texts(css("dialog h2, dialog p")).join(" ")) }
 
 fn press_forget(tab: BrowserTab, row: Int) {
   tab.click(css(".register li:nth-child({row}) button:last-child"))
