@@ -1,0 +1,51 @@
+#!/usr/bin/env node
+// The Staff Room's list in a real browser, where tabs race and a crash loses what isn't on disk.
+import { deepEqual } from "node:assert/strict"
+import { test } from "node:test"
+import { setTimeout as sleep } from "node:timers/promises"
+import { inFreshBrowser, serve } from "./support/chromium.mjs"
+
+const site = await serve(process.env.SITE)
+
+function friendsLink(title) {
+  const orders = [{ sum: "ladder+cane-candle=dear", plea: "" }]
+  const decoys = ["ship", "mop", "pot", "bell", "planet", "moth", "pen"]
+  return `${site}#set-${Buffer.from(JSON.stringify({ title, orders, decoys })).toString("base64url")}`
+}
+
+async function setRoom(browser, title) {
+  const tab = await browser.open(`${site}#staff`)
+  await tab.type("[aria-label='Title']", title)
+  await tab.type("[aria-label='Order 1']", "DEAR")
+  await tab.click("form button")
+  await tab.waitFor(".register li")
+  return tab
+}
+
+async function listed(tab) {
+  await tab.waitFor(".register li")
+  return tab.texts(".register li a")
+}
+
+// Opens the links at the same moment in background tabs, and then looks at each and closes it.
+async function openTogether(browser, titles) {
+  const tabs = await Promise.all(titles.map(title => browser.open(friendsLink(title), { background: true })))
+  await sleep(3000)
+  for (const tab of tabs) {
+    await tab.show()
+    await tab.waitFor(".shelf")
+    await tab.close()
+  }
+}
+
+const friends = ["Ann", "Ben", "Cy", "Di", "Ed", "Flo", "Gus", "Hal"]
+
+for (const titles of [friends.slice(0, 3), friends]) {
+  test(`${titles.length} links that are opened together are all listed`, () => inFreshBrowser(async browser => {
+    const tab = await setRoom(browser, "Mine")
+    await openTogether(browser, titles)
+    await tab.reload()
+    const [first, ...others] = await listed(tab)
+    deepEqual([first, others.sort()], ["Mine", titles])
+  }))
+}
