@@ -55,6 +55,14 @@ pub fn forget(tab: BrowserTab, title: Str) {
   tab.click("Forget it")
 }
 
+pub const title_field = css("dialog [aria-label=Title]")
+
+pub fn retitle(tab: BrowserTab, from: Str, to: Str) {
+  tab.click("Reword {from}")
+  tab.type(title_field, to)
+  tab.click("Save")
+}
+
 // The address of a set room that has these sums, such as "ladder+cane-candle=dear".
 pub fn link_to(sums: Str, title: Str = "", plea: Str = "") -> Text {
   answers = sums.words().list().filter_map(Card.read)

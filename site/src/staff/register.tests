@@ -1,6 +1,8 @@
-import test_tabs { BrowserTab, css, wait }
+import test_tabs { BrowserTab, css, open_tab, wait }
 import ../card { Card }
-import ../steps { follow_hints, forget, give, link_to, listed, open_quietly, orders, set_room }
+import ../steps {
+  follow_hints, forget, give, link_to, listed, open_quietly, orders, retitle, set_room,
+}
 import ./link
 
 with test_tabs
@@ -191,5 +193,49 @@ test "on a small phone, the longest pleas are shown whole, and every button can 
     tab.click(answer)
   }
 
+  expect listed(tab) == ""
+}
+
+test "a room that's forgotten just after another tab opened it stays gone until it's played" {
+  tab = open_quietly("/#staff")
+  set_room(tab, ["DEAR"], title: "Mun")
+  player = open_tab(link_to(dear, title: "Mun"))
+  wait(500ms)
+  forget(tab, "Mun")
+  wait(5s)
+  tab.reload()
+  expect listed(tab) == ""
+
+  give(player, "+ladder +cane -candle")
+  wait(1s)
+  expect listed(tab) == "Mun / DEAR: 1 of 1 given"
+}
+
+test "a room that's reworded just after another tab opened it isn't listed twice" {
+  tab = open_quietly("/#staff")
+  set_room(tab, ["DEAR"], title: "Mun")
+  _ = open_tab(link_to(dear, title: "Mun"))
+  wait(500ms)
+  retitle(tab, "Mun", "Mum")
+  wait(5s)
+  tab.reload()
+  expect listed(tab) == "Mum / DEAR: 0 of 1 given"
+}
+
+test "a tab that missed a room's being forgotten doesn't bring it back by taking back an order" {
+  player = open_quietly(link_to(dear, title: "Mun"))
+  give(player, "+ladder +cane -candle")
+  wait(5s)
+  tab = open_quietly("/#staff")
+  with_card = tab.stored(:unsent, "teapot-rebus")
+  forget(tab, "Mun")
+  wait(1s)
+
+  // The player's tab is shown the card again, and then misses its going.
+  without_card = tab.stored(:unsent, "teapot-rebus")
+  player.store(:unsent, "teapot-rebus", with_card)
+  player.store(:unsent, "teapot-rebus", without_card, is_heard: false)
+  player.click("Take it back")
+  tab.reload()
   expect listed(tab) == ""
 }

@@ -1,16 +1,12 @@
 import test_tabs { BrowserTab, css, wait }
-import ../steps { copied_address, forget, give, link_to, listed, open_quietly, orders, set_room }
+import ../steps {
+  copied_address, forget, give, link_to, listed, open_quietly, orders, retitle, set_room,
+  title_field,
+}
 
 with test_tabs
 
 const dear = "+ladder +cane -candle"
-const title_field = css("dialog [aria-label=Title]")
-
-fn retitle(tab: BrowserTab, from: Str, to: Str) {
-  tab.click("Reword {from}")
-  tab.type(title_field, to)
-  tab.click("Save")
-}
 
 // Sets DEAR, gives it, and comes back to the Staff Room. Returns the room's address.
 fn finish_dear(tab: BrowserTab, title: Str, sum: Str = dear) -> Text {
