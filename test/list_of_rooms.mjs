@@ -49,3 +49,22 @@ for (const titles of [friends.slice(0, 3), friends]) {
     deepEqual([first, others.sort()], ["Mine", titles])
   }))
 }
+
+// Sets "Mum", and then kills the browser and starts it again.
+async function crashAfterMum(browser) {
+  await setRoom(browser, "Mum")
+  await sleep(1000)
+  await browser.kill()
+  await browser.start()
+}
+
+test("after a crash, a room that's left at once for the Staff Room is listed", () => inFreshBrowser(async browser => {
+  await crashAfterMum(browser)
+  const tab = await browser.open(friendsLink("Gran"))
+  await tab.waitFor(".shelf")
+  await tab.click("a.staff")
+  await sleep(5000)
+  deepEqual(await listed(tab), ["Mum", "Gran"])
+  await tab.reload()
+  deepEqual(await listed(tab), ["Mum", "Gran"])
+}))
