@@ -38,6 +38,13 @@ async function openTogether(browser, titles) {
   }
 }
 
+// Opens a link, and closes it as soon as the room shows.
+async function glanceAt(browser, title) {
+  const tab = await browser.open(friendsLink(title))
+  await tab.waitFor(".shelf")
+  await tab.close()
+}
+
 const friends = ["Ann", "Ben", "Cy", "Di", "Ed", "Flo", "Gus", "Hal"]
 
 for (const titles of [friends.slice(0, 3), friends]) {
@@ -67,4 +74,32 @@ test("after a crash, a room that's left at once for the Staff Room is listed", (
   deepEqual(await listed(tab), ["Mum", "Gran"])
   await tab.reload()
   deepEqual(await listed(tab), ["Mum", "Gran"])
+}))
+
+test("after a crash, every room is listed, however its link is opened", () => inFreshBrowser(async browser => {
+  await crashAfterMum(browser)
+  await glanceAt(browser, "Gran")
+  await openTogether(browser, friends)
+  await browser.kill()
+  await browser.start()
+  const [first, second, ...others] = await listed(await browser.open(`${site}#staff`))
+  deepEqual([first, second, others.sort()], ["Mum", "Gran", friends])
+}))
+
+test("a forgotten room stays gone after a crash, until its link is opened", () => inFreshBrowser(async browser => {
+  for (const title of ["Ann", "Ben", "Cy"]) await glanceAt(browser, title)
+  await browser.quit()
+  await browser.start()
+  const tab = await browser.open(`${site}#staff`)
+  deepEqual(await listed(tab), ["Ann", "Ben", "Cy"])
+  for (const title of ["Ann", "Ben"]) {
+    await tab.click(`[aria-label='Forget ${title}']`)
+    await tab.click("dialog button:last-of-type")
+    await sleep(1000)
+  }
+
+  await browser.kill()
+  await browser.start()
+  await glanceAt(browser, "Ann")
+  deepEqual(await listed(await browser.open(`${site}#staff`)), ["Cy", "Ann"])
 }))

@@ -64,6 +64,12 @@ class Browser {
     await closed
   }
 
+  async quit() {
+    const closed = once(this.process, "close")
+    this.send("Browser.close")
+    await closed
+  }
+
   async send(method, params, sessionId) {
     const reply = await new Promise(resolve => {
       const id = this.replies.push(resolve) - 1

@@ -239,3 +239,72 @@ test "a tab that missed a room's being forgotten doesn't bring it back by taking
   tab.reload()
   expect listed(tab) == ""
 }
+
+type Title = ann | ben | cy
+
+// A step is taken in the Staff Room's tab or in a new one, except that an order is given in the
+// latest tab to have opened that room. A tab is left open unless it's only glanced at.
+type Step =
+  | set(Title)
+  | open(Title)
+  | glance(Title)
+  | give(Title)
+  | forget(Title)
+  | reword(from: Title, to: Title)
+  | pause
+  | reload
+
+test "whatever the tabs do, the list has just the rooms that were set, opened or played since they went" (
+  steps: [Step; 6],
+) {
+  set_time_limit(120s)
+  tab = open_quietly("/#staff")
+  var players = Map<Title, BrowserTab>(), expected = List<Title>(), played = List<Title>()
+  start: List<Step> = [:open(:ann), :open(:ben)]
+  for step in start + steps[..] {
+    match step {
+      :set(title) => set_room(tab, ["DEAR"], title: title.name)
+      :open(title) => players[title] = open_tab(link_to(dear, title: title.name))
+      :glance(title) => open_tab(link_to(dear, title: title.name)).close()
+      :give(title) => {
+        player = players.get(title) else continue
+        if played.has(title) { continue }
+        give(player, "+ladder +cane -candle")
+        played.push(title)
+      }
+      :forget(title) => {
+        if not expected.has(title) { continue }
+        forget(tab, title.name)
+        expected.retain(other => other != title)
+        played.retain(other => other != title)
+      }
+      :reword(from, to) => {
+        if from == to or not expected.has(from) or (played.has(from) and played.has(to)) {
+          continue
+        }
+
+        retitle(tab, from.name, to.name)
+        expected =
+          expected.filter(other => other != to).map(other => if other == from { to } else { other })
+        played = played.map(other => if other == from { to } else { other })
+      }
+      :pause => wait(3s)
+      :reload => tab.reload()
+    }
+
+    if step is :set(title) | :open(title) | :glance(title) | :give(title)
+        and not expected.has(title) {
+      expected.push(title)
+    }
+
+    wait(200ms)
+    expect tab.texts(css(".register li a")) == expected.map(title => "{title.name}")
+  }
+
+  wait(5s)
+  tab.reload()
+  expect listed(tab)
+    == expected
+      .map(title => "{title.name} / DEAR: {played.count(other => other == title)} of 1 given")
+      .join(" / ")
+}
