@@ -2,6 +2,7 @@
 import json { Json }
 import storage
 import ./card { Card }
+import ./listing
 import ./room { Room, box_id }
 import ./save { Saved }
 import ./school
@@ -14,9 +15,8 @@ live saved_earlier = storage.slot("teapot-rebus", Saved())
 // Nothing is ever sent, but this is the one area that outlasts a crash of the browser.
 live saved = storage.slot("teapot-rebus", @saved_earlier.value, area: :unsent)
 
-// The ids of the rooms that were set or opened here. They're kept apart from the cards, so that
-// just opening a link can't write over another tab's card, or one that's still coming back from a
-// crash.
+// The ids of the rooms that earlier releases listed, which head the list. They can be reworded and
+// forgotten, but a new room goes in listing.stet.
 data Opened { ids: List<Text> = [] }
 Opened is Json
 
@@ -24,8 +24,9 @@ live opened = storage.slot("teapot-rebus-rooms", Opened {}, area: :unsent)
 
 pub live cards = @saved.value.album()
 
-// A room that's played on after another tab has forgotten it is among these too.
-pub live set_rooms = Set.of(@opened.value.ids + @saved.value.ids()).keys().filter_map(link.room_at)
+// A room that has been played is among these, even if it couldn't be listed.
+live listed = Set.of(@opened.value.ids + listing.rooms + @saved.value.ids())
+pub live set_rooms = @listed.keys().filter_map(link.room_at)
 
 pub fn visit_to(room: Room) -> Visit { @saved.value.visit_to(room) }
 
@@ -49,6 +50,9 @@ pub fn give(room: Room, card: Card) {
     visit.give(card)
     saved.record(room, visit)
   })
+
+  // Another tab may have forgotten the room since this one opened it.
+  remember(room)
 }
 
 pub fn withdraw(room: Room, card: Card) {
@@ -60,14 +64,13 @@ pub fn withdraw(room: Room, card: Card) {
 }
 
 pub fn remember(room: Room) {
-  if room.setting is none { return }
-  id = room.id()
-  @opened.change(opened => if not opened.ids.has(id) { opened.ids.push(id) })
+  if room.setting is not none { listing.add(room.id()) }
 }
 
 pub fn forget(room: Room) {
   @saved.change(saved => saved.forget(room))
   @opened.change(opened => opened.ids.retain(id => id != room.id()))
+  listing.forget(room.id())
 }
 
 pub type Refusal = both_have_cards | gone
@@ -86,8 +89,11 @@ pub fn reword(room: Room, reworded: Room) {
     is_saved
   })
 
+  is_listed = was_played or listing.rooms.has(from)
   @opened.change(opened => {
-    if not was_played and not opened.ids.has(from) { fail Refusal.gone }
+    if not is_listed and not opened.ids.has(from) { fail Refusal.gone }
     opened.ids = opened.ids.filter(id => id != to).map(id => if id == from { to } else { id })
   })
+
+  listing.reword(from, to)
 }

@@ -11,8 +11,6 @@ import ../wording
 // This matches the animation in matron.css.
 const time_to_cross_room = 3.6s
 
-const time_to_recover = 2s
-
 // The first order that's still to be given, or the last one if they all have been.
 fn next_order(visit: Visit) -> Text {
   visit.words_left().first() else visit.words[visit.words.size - 1]
@@ -55,13 +53,7 @@ pub helper game(room: Room) {
   pub live is_over = @visit.is_finished() or @wrong_turn is not none
 
   task tidy_save { progress.tidy(room) }
-
-  // After a crash, the list as it was comes back a moment after the page opens, without this room.
-  task list_room {
-    progress.remember(room)
-    await sleep(time_to_recover)
-    progress.remember(room)
-  }
+  task list_room { progress.remember(room) }
 
   task forget_hints {
     restart on @plan, @card

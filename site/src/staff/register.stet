@@ -1,5 +1,6 @@
 // The rooms that have been set or opened in this browser.
 import widgets/dialog
+import ../listing
 import ../progress
 import ../room { Room }
 import ../visit { Visit }
@@ -9,7 +10,9 @@ import ./link
 pub view Register(on.reword: Room) {
   <section class="register" aria-label="Your rooms" tabindex="-1">
     <h3>"Your rooms"</h3>
-    if progress.set_rooms.is_empty() {
+    if listing.is_loading {
+      <p>"Fetching the list…"</p>
+    } else if progress.set_rooms.is_empty() {
       <p>"Each room that you set, or that a friend sends you, will be listed here."</p>
     } else {
       <ul class="list">

@@ -1,3 +1,4 @@
+import random
 import test_tabs { BrowserTab, css, open_tab, wait }
 import ../card { Card }
 import ../steps {
@@ -254,14 +255,33 @@ type Step =
   | pause
   | reload
 
-test "whatever the tabs do, the list has just the rooms that were set, opened or played since they went" (
-  steps: [Step; 6],
-) {
+// These are drawn from a seed, since a test that has parameters is run hundreds of times, and its
+// random numbers lean so far toward 0 that two tabs get the same UUID.
+fn drawn_steps(seed: Int) -> List<Step> {
+  var luck = random.new(seed), steps: List<Step> = [:open(:ann), :open(:ben)]
+  for _ in 0..25 {
+    (title, other) = (Title.all[luck.below(3)], Title.all[luck.below(3)])
+    kinds: List<Step> = [
+      :set(title),
+      :open(title),
+      :glance(title),
+      :give(title),
+      :forget(title),
+      :reword(title, other),
+      :pause,
+      :reload,
+    ]
+    steps.push(kinds[luck.below(kinds.size)])
+  }
+
+  steps
+}
+
+test "whatever the tabs do, the list has just the rooms that were set, opened or played since they went" {
   set_time_limit(120s)
   tab = open_quietly("/#staff")
   var players = Map<Title, BrowserTab>(), expected = List<Title>(), played = List<Title>()
-  start: List<Step> = [:open(:ann), :open(:ben)]
-  for step in start + steps[..] {
+  for step in drawn_steps(each(0..12)) {
     match step {
       :set(title) => set_room(tab, ["DEAR"], title: title.name)
       :open(title) => players[title] = open_tab(link_to(dear, title: title.name))
@@ -298,7 +318,7 @@ test "whatever the tabs do, the list has just the rooms that were set, opened or
     }
 
     wait(200ms)
-    expect tab.texts(css(".register li a")) == expected.map(title => "{title.name}")
+    expect titles(tab) == expected.map(title => "{title.name}")
   }
 
   wait(5s)
@@ -308,3 +328,63 @@ test "whatever the tabs do, the list has just the rooms that were set, opened or
       .map(title => "{title.name} / DEAR: {played.count(other => other == title)} of 1 given")
       .join(" / ")
 }
+
+// An earlier release's list, with one key for all of its rooms.
+fn open_with_earlier_list(addresses: [Text]) -> BrowserTab {
+  tab = open_quietly("/#staff")
+  ids = addresses.map(address => "\"{address[2..]}\"").join(", ")
+  tab.store(:unsent, "teapot-rebus-rooms", `{"ids": [` + ids + "]}")
+  tab
+}
+
+test "an earlier release's rooms keep their order and cards, and can be forgotten and reworded" {
+  sums = ["pie+rat=pirate", "ant+pie-pin=tea", dear]
+  weeks = List.filled_by(3, at => link_to(sums[at], title: "Week {at + 1}"))
+  tab = open_with_earlier_list(weeks)
+  tab.store(:unsent, "teapot-rebus", `{"cards": {"` + weeks[2][2..] + `": ["` + dear + `"]}}`)
+  if each(false, true) {
+    for week in weeks.reversed() { open_tab(week).close() }
+  }
+
+  tab.reload()
+  expect titles(tab) == ["Week 1", "Week 2", "Week 3"] and tab.is_visible("1 card")
+  forget(tab, "Week 1")
+  retitle(tab, "Week 2", "Half term")
+  tab.reload()
+  expect listed(tab) == "Half term / TEA: 0 of 1 given / Week 3 / DEAR: 1 of 1 given"
+}
+
+test "new rooms follow an earlier release's, and one of each can be made into one" {
+  tab = open_with_earlier_list(["One", "Two"].map(title => link_to(dear, title: title)))
+  for title in ["Three", "Four"] { set_room(tab, ["DEAR"], title: title) }
+
+  expect titles(tab) == ["One", "Two", "Three", "Four"]
+  (from, to, after) = each(("One", "Four", "Four Two Three"), ("Four", "One", "Two Three One"))
+  retitle(tab, from, to)
+  tab.reload()
+  expect titles(tab).join(" ") == after
+}
+
+test "a room is listed until the page is reloaded, even if the browser can save nothing" {
+  tab = open_quietly("/#staff")
+  tab.set_storage_full(true)
+  for title in ["One", "Two"] { set_room(tab, ["DEAR"], title: title) }
+
+  expect titles(tab) == ["One", "Two"] and tab.is_visible(css("#notices [role=alert]"))
+}
+
+test "a room whose tab closed before it was filed is listed, and a crash doesn't undo forgetting it" {
+  tab = open_quietly("/#staff")
+  note = `{"room": "` + link_to(dear, title: "Brief")[2..] + `", "at": "2027-03-01T09:00:00Z"}`
+  tab.store(:local, "teapot-rebus-note/1", note)
+  expect titles(tab) == ["Brief"]
+  if each(false, true) { tab.reload() }
+  forget(tab, "Brief")
+  expect tab.stored(:local, "teapot-rebus-note/1") is none
+
+  tab.store(:local, "teapot-rebus-note/1", note, is_heard: false)
+  tab.reload()
+  expect listed(tab) == ""
+}
+
+fn titles(tab: BrowserTab) -> List<Text> { tab.texts(css(".register li a")) }
