@@ -55,13 +55,7 @@ pub fn give(room: Room, card: Card) {
   remember(room)
 }
 
-pub fn withdraw(room: Room, card: Card) {
-  @saved.change(saved => {
-    var visit = saved.visit_to(room)
-    visit.withdraw(card)
-    saved.record(room, visit)
-  })
-}
+pub fn withdraw(room: Room, card: Card) { @saved.change(saved => saved.withdraw(room, card)) }
 
 pub fn remember(room: Room) {
   if room.setting is not none { listing.add(room.id()) }

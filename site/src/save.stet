@@ -86,6 +86,16 @@ pub fn Saved.record(edit self, room: Room, visit: Visit) {
   @cards[room.id()] = visit.cards.map(Card.written)
 }
 
+pub fn Saved.withdraw(edit self, room: Room, card: Card) {
+  // A room that has a save is listed, so this mustn't make one for a room that's been forgotten.
+  claim every id: Text { @cards.has(id) == (old @cards).has(id) }
+
+  if not @cards.has(room.id()) { return }
+  var visit = @visit_to(room)
+  visit.withdraw(card)
+  @record(room, visit)
+}
+
 pub fn Saved.forget(edit self, room: Room) {
   claim not @cards.has(room.id())
 
