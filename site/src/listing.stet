@@ -91,6 +91,8 @@ pub fn forget(room: Str) {
 }
 
 pub fn reword(from: Str, to: Str) {
+  proved require from != to
+
   var changed = up_to_date()
   changed.reword(from, to, Clock.now())
   save(changed)

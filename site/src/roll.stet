@@ -18,8 +18,16 @@ pub data Roll { entries: Map<Text, Entry> }
 
 pub fn Roll.has(self, room: Str) -> Bool { @entries.any((_, entry) => entry.room == room) }
 
+// Whether there's a note for the room that hasn't been filed.
+spec fn Roll.awaits(self, notes: Map<Text, Note>, room: Str) -> Bool {
+  any key, note in notes { note.room == room and not @entries.has(key) }
+}
+
 // The notes that are still to be filed, oldest first.
 fn Roll.waiting(self, notes: Map<Text, Note>) -> List<(Text, Note)> {
+  claim every pair in result { notes.get(pair.0) == pair.1 and not @entries.has(pair.0) }
+  claim every key, note in notes { @entries.has(key) or result.has((key, note)) }
+
   var waiting = List<(Text, Note)>()
   for key, note in notes {
     if not @entries.has(key) { waiting.push((key, note)) }
@@ -30,6 +38,8 @@ fn Roll.waiting(self, notes: Map<Text, Note>) -> List<(Text, Note)> {
 
 // The rooms in order, and then those of the notes that are waiting. One may be there twice.
 pub fn Roll.rooms(self, notes: Map<Text, Note>) -> List<Text> {
+  claim every room: Text { result.has(room) == (@has(room) or @awaits(notes, room)) }
+
   var entries = List<(Text, Entry)>()
   for key, entry in @entries { entries.push((key, entry)) }
 
@@ -38,10 +48,29 @@ pub fn Roll.rooms(self, notes: Map<Text, Note>) -> List<Text> {
 }
 
 pub fn Roll.file(edit self, notes: Map<Text, Note>, now: Moment) {
+  // Every room that was opened is listed, and nothing else is added. No note counts twice.
+  claim every room: Text {
+    @has(room) == ((old self).has(room) or (old self).awaits(notes, room))
+  }
+
+  claim every key, _ in notes { @entries.has(key) }
+
+  // Opening a room never moves or removes another, and never fills in a blank.
+  claim every key, entry in old @entries { @entries.get(key) == entry }
+
   // Only a room that was listed before this makes a note blank. Otherwise two tabs could each blank
   // a note for the sake of the other.
   before = copy self
-  for (key, note) in before.waiting(notes) {
+  waiting = before.waiting(notes)
+  for at, (key, note) in waiting {
+    invariant every known, entry in before.entries { @entries.get(known) == entry }
+    invariant every done in waiting[..at] { @entries.has(done.0) }
+    invariant every known, entry in @entries {
+      before.entries.has(known)
+        or (notes.get(known) is some(filed)
+          and entry.room == if before.has(filed.room) { none } else { filed.room })
+    }
+
     @entries[key] = if before.has(note.room) {
       Entry { room: none, at: now }
     } else {
@@ -61,22 +90,47 @@ fn Roll.after_all(self, at: Moment) -> Moment {
 }
 
 pub fn Roll.forget(edit self, room: Str, now: Moment) {
-  for key, entry in copy @entries {
-    if entry.room == room { @entries[key] = Entry { room: none, at: now } }
+  claim not @has(room)
+
+  // Its notes stay filed, so they can't bring it back, and no other room is touched.
+  claim every key: Text { @entries.has(key) == (old @entries).has(key) }
+  claim every key, entry in old @entries {
+    @entries.get(key) == if entry.room == room { Entry { room: none, at: now } } else { entry }
+  }
+
+  for _, edit entry in @entries {
+    if entry.room == room { entry = Entry { room: none, at: now } }
   }
 }
 
 // The room keeps its place, and another that has the new link becomes one with it.
 pub fn Roll.reword(edit self, from: Str, to: Str, now: Moment) {
-  require from != to
+  proved require from != to
+  claim not @has(from) and @has(to) == (old self).has(from)
+  claim every key: Text { @entries.has(key) == (old @entries).has(key) }
+  claim every key, entry in old @entries {
+    if entry.room == from {
+      @entries.get(key) == Entry { room: to, at: entry.at }
+    } else {
+      entry.room == to or @entries.get(key) == entry
+    }
+  }
 
-  @forget(to, now)
-  for key, entry in copy @entries {
-    if entry.room == from { @entries[key] = Entry { room: to, at: entry.at } }
+  for _, edit entry in @entries {
+    if entry.room == from {
+      entry.room = to
+    } else if entry.room == to {
+      entry = Entry { room: none, at: now }
+    }
   }
 }
 
 pub fn Roll.drop_old_blanks(edit self, notes: Map<Text, Note>, now: Moment) {
+  claim every key, entry in @entries { (old @entries).get(key) == entry }
+  claim every key, entry in old @entries {
+    @entries.has(key) or (entry.room is none and not notes.has(key))
+  }
+
   @entries.retain((key, entry) => {
     entry.room is not none or notes.has(key) or now - entry.at < time_to_keep_blanks
   })
