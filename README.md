@@ -13,7 +13,7 @@ It's written in Stet, whose pages are experimental, and it has been tried only i
 
     stet run --watch    # serves the page, and prints its address
     stet prove
-    stet test
+    stet test           # with --scripts, it also runs test/, in a real browser
     stet release        # writes the site to site/dist, which works in any folder
 
 ## Rules that the owner has settled
@@ -37,7 +37,7 @@ In the Staff Room, anyone can set a room of their own words and send it.
 - **Refusing.** If there are no such sums, the page names every word that can't be stocked even alone, or else the first that can't be stocked with those above it. It answers within three seconds.
 - **Sending.** The setter sees the sums, and can copy the link, play the room, or print a worksheet, which has its answers on a separate sheet. These are put away as soon as the typing changes. The link carries the whole room. One that can't be read, or whose room breaks these limits, gets the spilled-tea page and saves nothing.
 - **Playing.** Every rule of the other rooms applies, and any right sum counts. The title and pleas show as plain text, just as typed, and the page supplies any that are missing. Finishing leads to the Staff Room.
-- **Keeping.** Each set room has its own progress, and its cards join the album. The Staff Room lists each room that was set or opened in this browser, once. A row shows the title, the orders, how many are given, and each plea that was typed, whole and with its order. Forget's question shows the same, and forgetting a room removes it and its cards. A room is known by its link, so setting the same words with a different title or plea makes another room. If one is forgotten while another tab has it open, it starts afresh there, and is listed again once an order is given.
+- **Keeping.** Each set room has its own progress, and its cards join the album. The Staff Room lists each room that was set or opened in this browser, once, oldest first. Rooms that are opened together may be in any order among themselves. A row shows the title, the orders, how many are given, and each plea that was typed, whole and with its order. Forget's question shows the same, and forgetting a room removes it and its cards. A room is known by its link, so setting the same words with a different title or plea makes another room. If one is forgotten while another tab has it open, it starts afresh there, and is listed again once an order is given.
 - **Phones.** At 360 by 640, a room opens with two whole shelves in sight, and each shelf can be scrolled clear of the blackboard. To leave space, a title scrolls after two lines, and a plea after five. A finished room shows its last card, which may cover the second shelf if it has too many objects for one row.
 
 ### Rewording
@@ -54,10 +54,12 @@ Each room in the list has **Reword**, even one that a friend sent.
 ### These must always hold
 
 - Any room that opens, from any link, can be finished without reusing an object. Valid words are refused only when no such room exists.
+- Every room that's set or opened is listed, once, until it's forgotten or reworded, whatever other tabs are opening, and however briefly it was open.
+- A room that's been forgotten or reworded comes back only if it's set, its link is opened or an order is given in it afterwards.
 - Setting, playing or forgetting one room never changes another's cards.
 - Rewording a room never changes its orders or its shelves, and never loses its cards.
 - A link that's been sent goes on opening, with the wording that it was sent with.
-- The story and every box keep their orders and shelves, and old saves and card links still work.
+- The story and every box keep their orders and shelves, and old saves and card links still work. An earlier release's list of rooms is kept, in its order.
 
 ## The rules, and what's proved
 
@@ -76,6 +78,8 @@ Each rule here is proved for every input, provided that its code doesn't hang or
 | A room opens with its own saved cards and no others. One is left out only if it can't be read or breaks a rule. | visit.stet, save.stet |
 | The saved cards that count for a room never share an object or an order, and a box has at most four. The next box is the first that has fewer. That the album and the next box count every good card is only tested. | save.stet |
 | Saving a room records all its cards, and forgetting one removes them. Neither touches another room's. No two rooms share a save, and each link has its own. | save.stet, room.stet, staff/link.stet |
+| Taking an order back never makes a save for a room that has none, such as one that's been forgotten. | save.stet |
+| Taking in the rooms that have been opened lists each of them and no other, and changes no entry that was there. An opening counts once, so while it's on record it can't bring back a room that has gone. Forgetting a room takes it off the list. Rewording takes off the old link, and gives its place to the new. Neither changes any third room's entry. | roll.stet |
 | A room is forgotten only after a question has been answered yes. That it's the room which was asked about is only tested. | app.stet |
 | Moving a reworded room's cards to its new link loses none, and leaves none under the old link. If another room has the new link, its cards are kept too, so the move is refused just when both rooms have some. A refusal or an unchanged link changes no cards, and no third room's are ever touched. | save.stet |
 | Words are stocked just when each can have a sum of at most five objects, with no object shared and none that alone spells one of the words. The chosen sums keep to that, with as few objects in all as can be. A refusal names just the words that can't be stocked alone, or if there are none, the first that can't be stocked with those above it. | staff/stocking.stet |
@@ -92,7 +96,8 @@ Four more rules hold because they're checked on every call, and a room that fail
 
 - What the page draws is only tested, and so is that each button hands these rules the right line, order, guess or room. The two rules in app.stet also rely on Stet's experimental model of pages.
 - The rules on saving, forgetting and moving cards are about the save as the page holds it in memory. The code that applies them and writes to the browser (progress.stet) is only tested, and so is reading a card back. So it's tested, and not proved, that your cards are still there after a reload or a rewording.
-- Nothing is proved about the Staff Room's list of rooms.
+- The rules on the list of rooms are about its entries as one tab holds them in memory. Writing them to the browser, and so all that happens between tabs or in a crash, is only tested (listing.stet). So are the list's order, that no room shows twice, and joining it with an earlier release's list.
+- A crash can take a change to the list that was made a moment before it. It can also take a room whose tab was closed within about a tenth of a second, if the page hasn't been opened since.
 - A tab that missed another's order can play on past a dead end. Taking back the named card may then not be enough, and the next wrong turn is named.
 - A box's saved cards are checked against its own shelves and orders only when it's opened, since checking every box would be slow. So if a save is edited by hand to give a box another's cards, they count for the album and the next box until that box is opened, which removes them.
 
@@ -103,7 +108,8 @@ Four more rules hold because they're checked on every call, and a room that fail
 - That the solver returns, and doesn't panic. It's compared with trying every sum, in every position of the six rooms and of four boxes.
 - That the link which the Staff Room makes can be read back, with the same words, title and pleas, and that the same typing gives the same one. One link is pinned with its shelves.
 - That rewording gives the link its new title and pleas, holds them to the limits for setting a room, and gives the link that setting would. That it's refused for a room that has gone in another tab. That the old link still opens as it did, and that the room keeps its place in the list and its cards theirs in the album.
-- That the list has each room once, that a damaged link saves nothing, and what the worksheet has on it. The fullest one fits a sheet.
+- That the list agrees with a plain model as several tabs set, open, play, forget and reword rooms. test/list_of_rooms.mjs also opens eight links at once in Chromium, closes tabs as soon as they show, and kills the browser.
+- What a row and Forget's question show, that a damaged link saves nothing, and what the worksheet has on it. The fullest one fits a sheet.
 - That a card survives being saved or put in a link, and that the album has those of every room.
 - That cards outlast a crash, which a test imitates by undoing the browser's ordinary writes, and that a save from an earlier release is carried over.
 - That the printed album and a saved picture leave out the answers. The album is read back under Chromium's print styles.
@@ -117,9 +123,11 @@ How the drawings look was judged by eye, and a worksheet printed from Chromium c
 
 ## The code
 
-In site/src, school.stet has the story, lost_property.stet stocks the boxes, progress.stet keeps the cards in the browser, and save.stet says which of them count. play/ is a room's screen, with its state in game.stet. cards/ has the picture cards, staff/ has the Staff Room with its stocking, links and rewording, art/ has the drawings, and proofs/ has the solver's lemmas.
+In site/src, school.stet has the story, lost_property.stet stocks the boxes, progress.stet keeps the cards in the browser, and save.stet says which of them count. listing.stet keeps the list of set rooms, by the rules in roll.stet. play/ is a room's screen, with its state in game.stet. cards/ has the picture cards, staff/ has the Staff Room with its stocking, links and rewording, art/ has the drawings, and proofs/ has the solver's lemmas.
 
-Cards are saved in the storage area `:unsent`. Earlier releases used `:local`, which stands in while there's no readable save in `:unsent`, and is never written. So one of those releases won't show the cards made since, and this one ignores what it saves from then on. The list of set rooms is saved beside the cards, under a key of its own.
+Cards are saved in the storage area `:unsent`. Earlier releases used `:local`, which stands in while there's no readable save in `:unsent`, and is never written. So one of those releases won't show the cards made since, and this one ignores what it saves from then on.
+
+The list of set rooms is kept in `storage.records`, with a key for each opening. Those take a moment to save, during which the browser asks before the tab is closed, so an opening is first noted in `:local`. If the browser refuses IndexedDB, the page says that it can't save, and a room that's forgotten or reworded is back after a reload. An earlier release's list stays in `:unsent`, and heads the new one. Its rooms can be forgotten and reworded, but none is added, so that release would list a newer room only if it has been played.
 
 The page uses Stet's look, icons, tabs, dialogs and toasts, and extra/sortable for the letters that a friend rearranges. It leaves out these:
 - extra/sortable for the line, since reordering a line can't change its remainder, and could only get it refused.

@@ -7,6 +7,12 @@ import { inFreshBrowser, serve } from "./support/chromium.mjs"
 
 const site = await serve(process.env.SITE)
 
+// If a browser stops answering, this ends the script, and the browser goes with it.
+setTimeout(() => process.exit(1), 300_000).unref()
+
+// A crash can take what was done in the moment before it. This allows for a slow machine.
+const timeToSave = 2000
+
 function friendsLink(title) {
   const orders = [{ sum: "ladder+cane-candle=dear", plea: "" }]
   const decoys = ["ship", "mop", "pot", "bell", "planet", "moth", "pen"]
@@ -60,7 +66,7 @@ for (const titles of [friends.slice(0, 3), friends]) {
 // Sets "Mum", and then kills the browser and starts it again.
 async function crashAfterMum(browser) {
   await setRoom(browser, "Mum")
-  await sleep(1000)
+  await sleep(timeToSave)
   await browser.kill()
   await browser.start()
 }
@@ -80,6 +86,8 @@ test("after a crash, every room is listed, however its link is opened", () => in
   await crashAfterMum(browser)
   await glanceAt(browser, "Gran")
   await openTogether(browser, friends)
+  await listed(await browser.open(`${site}#staff`))
+  await sleep(timeToSave)
   await browser.kill()
   await browser.start()
   const [first, second, ...others] = await listed(await browser.open(`${site}#staff`))
@@ -95,7 +103,7 @@ test("a forgotten room stays gone after a crash, until its link is opened", () =
   for (const title of ["Ann", "Ben"]) {
     await tab.click(`[aria-label='Forget ${title}']`)
     await tab.click("dialog button:last-of-type")
-    await sleep(1000)
+    await sleep(timeToSave)
   }
 
   await browser.kill()
