@@ -1,7 +1,8 @@
 import json
 import test_tabs { BrowserTab, css, open_tab, wait }
 import ./save { Saved }
-import ./steps { follow_hints, give, line, link_to, on_shelves, open_quietly, orders }
+import ./testing/samples { dear, link_to }
+import ./testing/steps { follow_hints, give, line, on_shelves, open_quietly, orders }
 
 with test_tabs
 
@@ -174,7 +175,7 @@ test "each kind of screen fits a phone" {
 
 test "random play never breaks the page" {
   set_time_limit(120s)
-  set_room = link_to("ladder+cane-candle=dear pie+rat=pirate")
+  set_room = link_to("{dear} pie+rat=pirate")
   tab = open_quietly(each("/", "/#box-1", "/#card-Ym9hdC1iYXQrcGVuPW9wZW4", "/#staff", set_room))
   tab.run_random_steps(60)
 }

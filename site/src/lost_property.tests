@@ -1,6 +1,6 @@
 import test_tabs
 import ./school
-import ./steps { on_shelves, open_quietly }
+import ./testing/steps { on_shelves, open_quietly }
 
 test "a box has four orders and full shelves, and can be finished without its answers" {
   number = each(1, 2, 3, 4, 5, 6, 7, 8, 9, 10, 1000, 1_000_000_000)

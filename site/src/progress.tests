@@ -1,5 +1,5 @@
 import test_tabs { BrowserTab, TabStorageArea, css, wait }
-import ./steps { on_shelves, open_quietly, orders }
+import ./testing/steps { on_shelves, open_quietly, orders }
 
 with test_tabs
 

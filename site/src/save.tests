@@ -1,5 +1,6 @@
 import ./room { Order }
 import ./solver
+import ./testing/samples { cards_of, dear }
 
 type Wing = kitchen | tower | box | set_one | set_two
 
@@ -10,13 +11,13 @@ data Step { wing: Wing, order: u8, way: u8 }
 // Box 1's orders, without the search that would slow each run.
 fn first_box() -> Room {
   sums = "snail+pot-nail=stop ship+ant-hat=spin tie+car+pen-pan=recite ladder+cap+net-candle=depart"
-  answers = sums.words().list().filter_map(Card.read)
+  answers = cards_of(sums)
   orders = answers.map(answer => Order { answer, plea: "", thanks: "" })
   Room.stocked(:lost_property, orders, [], box: 1) else panic("the answers share nothing")
 }
 
 fn set_room(title: Str) -> Room {
-  answers = ["ladder+cane-candle=dear", "pie+rat=pirate"].filter_map(Card.read)
+  answers = cards_of("{dear} pie+rat=pirate")
   link.room_at(link.address_of(title, ["", ""], answers)) else panic("it's a good link")
 }
 

@@ -1,5 +1,5 @@
 import test_tabs { css, open_tab }
-import ../steps { give, open_quietly, status }
+import ../testing/steps { give, open_quietly, status }
 
 with test_tabs
 

@@ -1,6 +1,6 @@
 import test_tabs { BrowserTab, css, open_tab }
-import ../steps { orders, status }
 import ../things { Thing }
+import ../testing/steps { orders, status }
 
 with test_tabs
 

@@ -1,7 +1,8 @@
 import test_tabs { BoundingBox, BrowserTab, css, open_blank_tab, wait }
 import ../art/pictures { picture_of }
 import ../rebus { Sign }
-import ../steps { give, line, line_up, link_to, on_shelves, open_quietly, orders, status }
+import ../testing/samples { birthday, birthday_room, dear, happy, link_to, mum }
+import ../testing/steps { give, give_card, line, line_up, on_shelves, open_quietly, orders, status }
 
 with test_tabs
 
@@ -235,11 +236,6 @@ test "Tab shows each of the shelves' buttons, whatever the window and however lo
   }
 }
 
-const four_shelves = """
-  pony+ham+planet-lemon-ant=happy map+mop+nut-pan-pot=mum ladder+cane-candle=dear
-  tray+bird+hat-rat=birthday
-  """
-
 fn open_on_phone(address: Str) -> BrowserTab {
   tab = open_blank_tab()
   tab.add_touch_screen()
@@ -260,7 +256,7 @@ test "on a small phone, every room opens with two whole shelves in sight" {
   var addresses =
     ["study", "kitchen", "nature_room", "dormitory", "hall", "tower", "box-1"].map(id => "/#{id}")
   for character in ["a", "W", "🎂", "\u{fdfd}"] {
-    addresses.push(link_to(four_shelves, title: character.repeat(30), plea: character.repeat(80)))
+    addresses.push(link_to(birthday_room, title: character.repeat(30), plea: character.repeat(80)))
   }
 
   tab = open_on_phone("/#cards")
@@ -273,11 +269,12 @@ test "on a small phone, every room opens with two whole shelves in sight" {
 
 test "on a small phone, a finished room opens with two whole shelves in sight too" {
   set_time_limit(120s)
-  address = link_to(four_shelves, title: "W".repeat(30))
+
+  // The last card is the one on show, and MUM's five objects would take a second row.
+  sums = "{happy} {mum} {dear} {birthday}"
+  address = link_to(sums, title: "W".repeat(30))
   tab = open_on_phone(address)
-  for sum in four_shelves.words() {
-    give(tab, "+{sum.cut('=').0}".replace("+", " +").replace("-", " -"))
-  }
+  for sum in sums.words() { give_card(tab, sum) }
 
   tab.visit("/#cards")
   tab.visit(address)
@@ -286,7 +283,7 @@ test "on a small phone, a finished room opens with two whole shelves in sight to
 
 test "on a small phone, each of four shelves can be scrolled clear, however long the line" {
   set_time_limit(120s)
-  tab = open_on_phone(link_to(four_shelves))
+  tab = open_on_phone(link_to(birthday_room))
   things = on_shelves(tab).lower_ascii()
   for thing in things.words().list()[..each(0, 20)] { tab.click("Add {thing}") }
 
@@ -318,7 +315,7 @@ const whole_blackboard = "[role=tab], .line, .remainder, .blackboard footer > *"
 test "in a short window, a set room's refusal is in sight, and its last shelf can be used" {
   set_time_limit(120s)
   (width, height) = each((360, 560), (360, 500), (375, 553), (1366, 650))
-  tab = open_quietly(link_to(four_shelves))
+  tab = open_quietly(link_to(birthday_room))
   tab.resize(width, height)
   tab.click("Subtract pan")
   expect status(tab) == "To subtract PAN, you'd be short of P, A and N."
@@ -327,8 +324,8 @@ test "in a short window, a set room's refusal is in sight, and its last shelf ca
 
   tab.scroll_by(css("html"), 0.0, 2000.0)
   expect shelves_in_sight(tab)[3]
-  give(tab, "+tray +bird +hat -rat")
-  expect orders(tab) == "HAPPY, MUM, DEAR, BIRTHDAY ✓"
+  give_card(tab, birthday)
+  expect orders(tab) == "HAPPY, BIRTHDAY ✓, DEAR, MUM"
 }
 
 test "in a short window, the Kitchen's line and refusal are in sight" {

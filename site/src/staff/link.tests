@@ -1,8 +1,7 @@
 import test_tabs { css, wait }
 import ../solver
-import ../steps { follow_hints, give, link_to, open_quietly, orders }
-
-fn cards(sums: Str) -> List<Card> { sums.words().list().filter_map(Card.read) }
+import ../testing/samples { cards_of, dear, happy, link_to, mum }
+import ../testing/steps { follow_hints, give, open_quietly, orders }
 
 // A link as someone might make it by hand.
 fn forged(sums: Str, decoys: Str, title: Str = "", plea: Str = "") -> Text {
@@ -10,24 +9,23 @@ fn forged(sums: Str, decoys: Str, title: Str = "", plea: Str = "") -> Text {
   encoded(Written { title, orders, decoys: decoys.words().list().map(name => "{name}") })
 }
 
-const dear = "ladder+cane-candle=dear"
 const seven = "bag bed bus fan fox jar jug"
 
 test "a room has the first of 10, 15 and 20 things that's enough, and can be finished" {
   (sums, size) = each(
     ("pie+rat=pirate", 10),
-    ("pony+ham+planet-lemon-ant=happy map+mop+nut-pan-pot=mum", 10),
-    ("pony+ham+planet-lemon-ant=happy {dear} boat-bat+pen=open", 15),
-    ("pony+ham+planet-lemon-ant=happy map+mop+nut-pan-pot=mum {dear} pie+rat=pirate", 15),
-    ("pony+ham+planet-lemon-ant=happy map+mop+nut-pan-pot=mum {dear} boat-bat+pen=open", 20),
+    ("{happy} {mum}", 10),
+    ("{happy} {dear} boat-bat+pen=open", 15),
+    ("{happy} {mum} {dear} pie+rat=pirate", 15),
+    ("{happy} {mum} {dear} boat-bat+pen=open", 20),
   )
-  room = room_at(address_of("", ["", "", "", ""], cards(sums))) else panic("it's a good link")
-  expect room.answer.cards == cards(sums) and room.answer.stock.size == size
+  room = room_at(address_of("", ["", "", "", ""], cards_of(sums))) else panic("it's a good link")
+  expect room.answer.cards == cards_of(sums) and room.answer.stock.size == size
   expect solver.finish(room.enter()) is not none
 }
 
 test "any title and plea that fit come back just as they were" (title: Text, plea: Text) {
-  address = address_of(title, [plea], cards(dear))
+  address = address_of(title, [plea], cards_of(dear))
   expect address.bytes.all(byte => byte is 'a'..='z' | 'A'..='Z' | '0'..='9' | '-' | '_')
   expect (room_at(address) is not none) == (fits(title, 30) and fits(plea, 80))
 
@@ -46,7 +44,7 @@ test "a character is what a reader would count as one" {
 }
 
 test "a link that's cut short anywhere can't be read" {
-  address = address_of("Zoë's 7th", ["Who's 7?"], cards(dear))
+  address = address_of("Zoë's 7th", ["Who's 7?"], cards_of(dear))
   for end in 0..address.size { expect room_at(address[..end]) is none }
 }
 
@@ -117,7 +115,7 @@ test "a damaged link gets the spilled-tea page, and saves nothing" with test_tab
 fn opened(address: Str) -> Room { room_at(address) else panic("it's a good link") }
 
 test "a room's wording is empty just where the page supplied it" {
-  sums = cards("{dear} pie+rat=pirate")
+  sums = cards_of("{dear} pie+rat=pirate")
   wording = each(
     Wording { title: "", pleas: ["", "Arr!"] },
     Wording { title: usual_title, pleas: [remarks[0].0, ""] },

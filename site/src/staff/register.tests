@@ -1,14 +1,12 @@
 import random
 import test_tabs { BrowserTab, css, open_tab, wait }
-import ../card { Card }
-import ../steps {
-  follow_hints, forget, give, link_to, listed, open_quietly, orders, retitle, set_room,
-}
 import ./link
+import ../testing/samples { birthday_room, cards_of, dear, link_to }
+import ../testing/steps {
+  follow_hints, forget, give, give_card, listed, open_quietly, orders, retitle, set_room, titles,
+}
 
 with test_tabs
-
-const dear = "ladder+cane-candle=dear"
 
 test "two rooms with the same words keep their own cards, and one can be forgotten" {
   tab = open_quietly("/#study")
@@ -128,7 +126,7 @@ test "rooms that differ only in their pleas can be told apart, in the list and i
     set_room(tab, ["DEAR"])
     if plea != "For Ann" { continue }
     tab.click("Play the room")
-    give(tab, "+ladder +cane -candle")
+    give_card(tab, dear)
     tab.click("Staff Room")
   }
 
@@ -149,17 +147,12 @@ table Plea   | text: Str {
   like_usual | "There is more. I am only the teapot."
 }
 
-const birthday = """
-  pony+ham+planet-lemon-ant=happy tray+bird+hat-rat=birthday ladder+cane-candle=dear
-  map+mop+nut-pan-pot=mum
-  """
-
 test "a row and Forget's question show each plea that was typed, with its order, and no other" (
   pleas: [Plea; 4],
   last: u8,
 ) {
   set_time_limit(120s)
-  answers = birthday.words().list().filter_map(Card.read)[..=last % 4]
+  answers = cards_of(birthday_room)[..=last % 4]
   tab = open_quietly("/#{link.address_of("Gran", pleas.map(plea => "{plea.text}"), answers)}")
   tab.click("Staff Room")
 
@@ -207,7 +200,7 @@ test "a room that's forgotten just after another tab opened it stays gone until 
   tab.reload()
   expect listed(tab) == ""
 
-  give(player, "+ladder +cane -candle")
+  give_card(player, dear)
   wait(1s)
   expect listed(tab) == "Mun / DEAR: 1 of 1 given"
 }
@@ -225,7 +218,7 @@ test "a room that's reworded just after another tab opened it isn't listed twice
 
 test "a tab that missed a room's being forgotten doesn't bring it back by taking back an order" {
   player = open_quietly(link_to(dear, title: "Mun"))
-  give(player, "+ladder +cane -candle")
+  give_card(player, dear)
   wait(5s)
   tab = open_quietly("/#staff")
   with_card = tab.stored(:unsent, "teapot-rebus")
@@ -289,7 +282,7 @@ test "whatever the tabs do, the list has just the rooms that were set, opened or
       :give(title) => {
         player = players.get(title) else continue
         if played.has(title) { continue }
-        give(player, "+ladder +cane -candle")
+        give_card(player, dear)
         played.push(title)
       }
       :forget(title) => {
@@ -386,5 +379,3 @@ test "a room whose tab closed before it was filed is listed, and a crash doesn't
   tab.reload()
   expect listed(tab) == ""
 }
-
-fn titles(tab: BrowserTab) -> List<Text> { tab.texts(css(".register li a")) }

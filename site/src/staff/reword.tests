@@ -1,19 +1,18 @@
 import test_tabs { BrowserTab, css, wait }
-import ../steps {
-  copied_address, forget, give, link_to, listed, open_quietly, orders, retitle, set_room,
-  title_field,
+import ../testing/samples { birthday, birthday_room, dear, link_to }
+import ../testing/steps {
+  copied_address, forget, give_card, listed, open_quietly, orders, retitle, set_room, title_field,
+  titles,
 }
 
 with test_tabs
 
-const dear = "+ladder +cane -candle"
-
 // Sets DEAR, gives it, and comes back to the Staff Room. Returns the room's address.
-fn finish_dear(tab: BrowserTab, title: Str, sum: Str = dear) -> Text {
+fn finish_dear(tab: BrowserTab, title: Str) -> Text {
   set_room(tab, ["DEAR"], title: title)
   address = copied_address(tab)
   tab.click("Play the room")
-  give(tab, sum)
+  give_card(tab, dear)
   tab.click("Staff Room")
   address
 }
@@ -63,8 +62,8 @@ test "a plea is reworded in a room that's half played, and the worksheet has the
   set_room(tab, ["HAPPY", "BIRTHDAY", "DEAR", "MUM"])
   tab.click("Play the room")
   stock = shelves(tab)
-  give(tab, "+tray +bird +hat -rat")
-  give(tab, dear)
+  give_card(tab, birthday)
+  give_card(tab, dear)
   left = shelves(tab)
 
   tab.click("Staff Room")
@@ -95,11 +94,11 @@ test "a room keeps its place in the list, and a title of spaces is left to the p
   for at, word in ["PIRATE", "TEA", "DEAR"] { set_room(tab, [word], title: "Week {at + 1}") }
 
   retitle(tab, "Week 2", "Half term")
-  expect tab.texts(css(".register li a")) == ["Week 1", "Half term", "Week 3"]
+  expect titles(tab) == ["Week 1", "Half term", "Week 3"]
   expect tab.texts(css("#ready h3")) == ["Half term"] and tab.count(css(".worksheet")) == 1
   retitle(tab, "Half term", "   ")
   tab.reload()
-  expect tab.texts(css(".register li a")) == ["Week 1", "A Note from the Staff Room", "Week 3"]
+  expect titles(tab) == ["Week 1", "A Note from the Staff Room", "Week 3"]
 }
 
 test "text that's too long is refused beside its field, and Cancel leaves the room as it was" {
@@ -211,12 +210,12 @@ test "when two tabs reword one room, the second is refused and the card stays wi
 }
 
 test "a card that's made in another tab during the typing goes with the room" {
-  player = open_quietly(link_to("ladder+cane-candle=dear", title: "Mun"))
+  player = open_quietly(link_to(dear, title: "Mun"))
   wait(5s)
   tab = open_quietly("/#staff")
   tab.click("Reword Mun")
   tab.type(title_field, "Mum")
-  give(player, dear)
+  give_card(player, dear)
   tab.click("Save")
   wait(1s)
   expect listed(tab) == "Mum / DEAR: 1 of 1 given"
@@ -225,13 +224,13 @@ test "a card that's made in another tab during the typing goes with the room" {
 
 // A save in which the rooms at these addresses have each had DEAR given.
 fn cards_for(addresses: [Text]) -> Text {
-  rooms = addresses.map(address => "\"{address[2..]}\": [\"ladder+cane-candle=dear\"]")
+  rooms = addresses.map(address => "\"{address[2..]}\": [\"{dear}\"]")
   `{"cards": {` + rooms.join(", ") + "}}"
 }
 
 test "a tab that missed another's cards doesn't lose them by rewording a room" {
   tab = open_quietly("/#staff")
-  addresses = ["Mun", "Mum"].map(title => link_to("ladder+cane-candle=dear", title: title))
+  addresses = ["Mun", "Mum"].map(title => link_to(dear, title: title))
   set_room(tab, ["DEAR"], title: "Mun")
   tab.store(:unsent, "teapot-rebus", cards_for(addresses), is_heard: false)
   retitle(tab, "Mun", "Mum")
@@ -244,13 +243,12 @@ test "a tab that missed another's cards doesn't lose them by rewording a room" {
 
 test "a room that's listed only for its cards keeps its place too" {
   tab = open_quietly("/#staff")
-  addresses = ["One", "Two", "Three"].map(title => link_to("ladder+cane-candle=dear", title: title))
+  addresses = ["One", "Two", "Three"].map(title => link_to(dear, title: title))
   tab.store(:unsent, "teapot-rebus", cards_for(addresses))
   set_room(tab, ["DEAR"], title: "Second")
   retitle(tab, "Two", "Second")
   tab.reload()
-  expect tab.texts(css(".register li a")) == ["One", "Second", "Three"]
-    and tab.is_visible("3 cards")
+  expect titles(tab) == ["One", "Second", "Three"] and tab.is_visible("3 cards")
 }
 
 test "a room keeps its card when the browser can't save the new wording" {
@@ -282,12 +280,11 @@ fn is_in_sight(tab: BrowserTab, selector: Str) -> Bool {
 
 test "on a small phone, the fullest room can be reworded, and each answer comes into sight" {
   set_time_limit(120s)
-  sums = "pony+ham+planet-lemon-ant=happy tray+bird+hat-rat=birthday ladder+cane-candle=dear map+mop+nut-pan-pot=mum"
   (title, plea) = ("W".repeat(30), "W".repeat(80))
   tab = open_quietly("/#staff")
   tab.resize(360, 640)
   addresses =
-    ["Twin", "A", "B", "C", "D", title].map(name => link_to(sums, title: name, plea: plea))
+    ["Twin", "A", "B", "C", "D", title].map(name => link_to(birthday_room, title: name, plea: plea))
   tab.store(:unsent, "teapot-rebus", cards_for(addresses))
   expect not tab.overflows_horizontally(css(".register li:last-child small"))
   expect not tab.overflows_horizontally(css("html"))

@@ -1,5 +1,5 @@
 import test_tabs { BrowserTab, css, wait }
-import ../steps { copied_address, follow_hints, open_quietly, orders, set_room, status }
+import ../testing/steps { copied_address, follow_hints, open_quietly, orders, set_room, status }
 
 with test_tabs
 

@@ -1,7 +1,5 @@
 // Steps and questions that the page tests share.
 import test_tabs { BrowserTab, css, open_tab, wait }
-import ./card { Card }
-import ./staff/link
 
 // The simulated browser has no sound, so a test that makes any is moved to the slower Chromium.
 pub fn open_quietly(address: Str, browser: Str = "tab") -> BrowserTab {
@@ -22,6 +20,11 @@ pub fn line_up(tab: BrowserTab, sum: Str) {
 pub fn give(tab: BrowserTab, sum: Str) {
   line_up(tab, sum)
   tab.click("Rattle the lid")
+}
+
+// Gives a sum that's written as it is on a card, such as "boat-bat+pen=open".
+pub fn give_card(tab: BrowserTab, written: Str) {
+  give(tab, "+{written.cut('=').0}".replace("+", " +").replace("-", " -"))
 }
 
 // Takes every hint for the chosen order, and gives the sum that they point out.
@@ -50,6 +53,8 @@ pub fn listed(tab: BrowserTab) -> Text {
   tab.texts(css(".register li a, .register li small")).join(" / ")
 }
 
+pub fn titles(tab: BrowserTab) -> List<Text> { tab.texts(css(".register li a")) }
+
 pub fn forget(tab: BrowserTab, title: Str) {
   tab.click("Forget {title}")
   tab.click("Forget it")
@@ -61,12 +66,6 @@ pub fn retitle(tab: BrowserTab, from: Str, to: Str) {
   tab.click("Reword {from}")
   tab.type(title_field, to)
   tab.click("Save")
-}
-
-// The address of a set room that has these sums, such as "ladder+cane-candle=dear".
-pub fn link_to(sums: Str, title: Str = "", plea: Str = "") -> Text {
-  answers = sums.words().list().filter_map(Card.read)
-  "/#{link.address_of(title, List.filled(answers.size, "{plea}"), answers)}"
 }
 
 // The line on the blackboard, such as "BOAT−BAT+PEN".
