@@ -3,6 +3,7 @@ import test_tabs { BrowserTab, css, open_tab, wait }
 import ./save { Saved }
 import ./testing/samples { dear, link_to }
 import ./testing/steps { follow_hints, give, line, on_shelves, open_quietly, orders }
+import ./testing/stored { cards_key }
 
 with test_tabs
 
@@ -120,7 +121,7 @@ fn save_story(tab: BrowserTab, rooms_finished: Int) {
   var saved = Saved()
   for room in school.rooms[..rooms_finished] { saved.record(room, room.answer) }
 
-  tab.store(:unsent, "teapot-rebus", json.encode(saved))
+  tab.store(:unsent, cards_key, json.encode(saved))
 }
 
 fn open_with_story(address: Str, rooms_finished: Int) -> BrowserTab {

@@ -3,6 +3,7 @@ import ../art/pictures { picture_of }
 import ../rebus { Sign }
 import ../testing/samples { birthday, birthday_room, dear, happy, link_to, mum }
 import ../testing/steps { give, give_card, line, line_up, on_shelves, open_quietly, orders, status }
+import ../testing/stored { store_cards }
 
 with test_tabs
 
@@ -188,8 +189,7 @@ test "a sum that strands another order is pointed out, and can be taken back" {
 
 test "if a tab missed a dead end and played on, each wrong turn is pointed out in its turn" {
   tab = open_quietly("/#box-54")
-  saved = `{"cards": {"box-54": ["pot+nest-net=stop"]}}`
-  tab.store(:unsent, "teapot-rebus", saved, is_heard: false)
+  store_cards(tab, [("box-54", "pot+nest-net=stop")], is_heard: false)
   give(tab, "+star +pen +cat -ant -car")
 
   tab.click("Take back STOP")

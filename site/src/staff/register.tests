@@ -5,6 +5,7 @@ import ../testing/samples { birthday_room, cards_of, dear, link_to }
 import ../testing/steps {
   follow_hints, forget, give, give_card, listed, open_quietly, orders, retitle, set_room, titles,
 }
+import ../testing/stored { cards_key, note_key, store_dear_in, store_earlier_list, store_note }
 
 with test_tabs
 
@@ -65,9 +66,9 @@ test "half of a link, or words that are refused, add nothing to the list" {
 
 test "opening a room doesn't write to the saved cards" {
   tab = open_quietly("/#cards")
-  tab.store(:unsent, "teapot-rebus", "tea leaves")
+  tab.store(:unsent, cards_key, "tea leaves")
   tab.visit(link_to(dear))
-  expect orders(tab) == "DEAR" and tab.stored(:unsent, "teapot-rebus") == "tea leaves"
+  expect orders(tab) == "DEAR" and tab.stored(:unsent, cards_key) == "tea leaves"
 }
 
 test "a room that's forgotten in one tab starts afresh in another, and is listed if it's played" {
@@ -87,17 +88,14 @@ test "a room that's forgotten in one tab starts afresh in another, and is listed
 test "a tab that missed another's cards doesn't lose them by forgetting a room" {
   tab = open_quietly(link_to(dear, title: "One"))
   tab.click("Staff Room")
-  (one, two) = (link_to(dear, title: "One"), link_to(dear, title: "Two"))
-  rooms = "\"{one[2..]}\": [\"{dear}\"], \"{two[2..]}\": [\"{dear}\"]"
-  tab.store(:unsent, "teapot-rebus", `{"cards": {` + rooms + "}}", is_heard: false)
+  store_dear_in(tab, ["One", "Two"].map(title => link_to(dear, title: title)), is_heard: false)
   forget(tab, "One")
   expect tab.is_visible("1 card") and listed(tab) == "Two / DEAR: 1 of 1 given"
 }
 
 test "a room that's the first thing opened after a crash is listed" {
   tab = open_quietly(link_to(dear, title: "New"))
-  recovered = link_to(dear, title: "Old")
-  tab.store(:unsent, "teapot-rebus-rooms", `{"ids": ["` + recovered[2..] + `"]}`)
+  store_earlier_list(tab, [link_to(dear, title: "Old")])
   wait(5s)
   tab.click("Staff Room")
   expect listed(tab) == "Old / DEAR: 0 of 1 given / New / DEAR: 0 of 1 given"
@@ -221,14 +219,14 @@ test "a tab that missed a room's being forgotten doesn't bring it back by taking
   give_card(player, dear)
   wait(5s)
   tab = open_quietly("/#staff")
-  with_card = tab.stored(:unsent, "teapot-rebus")
+  with_card = tab.stored(:unsent, cards_key)
   forget(tab, "Mun")
   wait(1s)
 
   // The player's tab is shown the card again, and then misses its going.
-  without_card = tab.stored(:unsent, "teapot-rebus")
-  player.store(:unsent, "teapot-rebus", with_card)
-  player.store(:unsent, "teapot-rebus", without_card, is_heard: false)
+  without_card = tab.stored(:unsent, cards_key)
+  player.store(:unsent, cards_key, with_card)
+  player.store(:unsent, cards_key, without_card, is_heard: false)
   player.click("Take it back")
   tab.reload()
   expect listed(tab) == ""
@@ -322,19 +320,12 @@ test "whatever the tabs do, the list has just the rooms that were set, opened or
       .join(" / ")
 }
 
-// An earlier release's list, with one key for all of its rooms.
-fn open_with_earlier_list(addresses: [Text]) -> BrowserTab {
-  tab = open_quietly("/#staff")
-  ids = addresses.map(address => "\"{address[2..]}\"").join(", ")
-  tab.store(:unsent, "teapot-rebus-rooms", `{"ids": [` + ids + "]}")
-  tab
-}
-
 test "an earlier release's rooms keep their order and cards, and can be forgotten and reworded" {
   sums = ["pie+rat=pirate", "ant+pie-pin=tea", dear]
   weeks = List.filled_by(3, at => link_to(sums[at], title: "Week {at + 1}"))
-  tab = open_with_earlier_list(weeks)
-  tab.store(:unsent, "teapot-rebus", `{"cards": {"` + weeks[2][2..] + `": ["` + dear + `"]}}`)
+  tab = open_quietly("/#staff")
+  store_earlier_list(tab, weeks)
+  store_dear_in(tab, [weeks[2]])
   if each(false, true) {
     for week in weeks.reversed() { open_tab(week).close() }
   }
@@ -348,7 +339,8 @@ test "an earlier release's rooms keep their order and cards, and can be forgotte
 }
 
 test "new rooms follow an earlier release's, and one of each can be made into one" {
-  tab = open_with_earlier_list(["One", "Two"].map(title => link_to(dear, title: title)))
+  tab = open_quietly("/#staff")
+  store_earlier_list(tab, ["One", "Two"].map(title => link_to(dear, title: title)))
   for title in ["Three", "Four"] { set_room(tab, ["DEAR"], title: title) }
 
   expect titles(tab) == ["One", "Two", "Three", "Four"]
@@ -368,14 +360,14 @@ test "a room is listed until the page is reloaded, even if the browser can save 
 
 test "a room whose tab closed before it was filed is listed, and a crash doesn't undo forgetting it" {
   tab = open_quietly("/#staff")
-  note = `{"room": "` + link_to(dear, title: "Brief")[2..] + `", "at": "2027-03-01T09:00:00Z"}`
-  tab.store(:local, "teapot-rebus-note/1", note)
+  brief = link_to(dear, title: "Brief")
+  store_note(tab, brief)
   expect titles(tab) == ["Brief"]
   if each(false, true) { tab.reload() }
   forget(tab, "Brief")
-  expect tab.stored(:local, "teapot-rebus-note/1") is none
+  expect tab.stored(:local, note_key) is none
 
-  tab.store(:local, "teapot-rebus-note/1", note, is_heard: false)
+  store_note(tab, brief, is_heard: false)
   tab.reload()
   expect listed(tab) == ""
 }

@@ -4,6 +4,7 @@ import ../testing/steps {
   copied_address, forget, give_card, listed, open_quietly, orders, retitle, set_room, title_field,
   titles,
 }
+import ../testing/stored { store_dear_in }
 
 with test_tabs
 
@@ -222,17 +223,11 @@ test "a card that's made in another tab during the typing goes with the room" {
   expect heading(player) == "Mun" and orders(player) == "DEAR"
 }
 
-// A save in which the rooms at these addresses have each had DEAR given.
-fn cards_for(addresses: [Text]) -> Text {
-  rooms = addresses.map(address => "\"{address[2..]}\": [\"{dear}\"]")
-  `{"cards": {` + rooms.join(", ") + "}}"
-}
-
 test "a tab that missed another's cards doesn't lose them by rewording a room" {
   tab = open_quietly("/#staff")
   addresses = ["Mun", "Mum"].map(title => link_to(dear, title: title))
   set_room(tab, ["DEAR"], title: "Mun")
-  tab.store(:unsent, "teapot-rebus", cards_for(addresses), is_heard: false)
+  store_dear_in(tab, addresses, is_heard: false)
   retitle(tab, "Mun", "Mum")
   expect refusal(tab).starts_with("Another of your rooms")
 
@@ -244,7 +239,7 @@ test "a tab that missed another's cards doesn't lose them by rewording a room" {
 test "a room that's listed only for its cards keeps its place too" {
   tab = open_quietly("/#staff")
   addresses = ["One", "Two", "Three"].map(title => link_to(dear, title: title))
-  tab.store(:unsent, "teapot-rebus", cards_for(addresses))
+  store_dear_in(tab, addresses)
   set_room(tab, ["DEAR"], title: "Second")
   retitle(tab, "Two", "Second")
   tab.reload()
@@ -285,7 +280,7 @@ test "on a small phone, the fullest room can be reworded, and each answer comes 
   tab.resize(360, 640)
   addresses =
     ["Twin", "A", "B", "C", "D", title].map(name => link_to(birthday_room, title: name, plea: plea))
-  tab.store(:unsent, "teapot-rebus", cards_for(addresses))
+  store_dear_in(tab, addresses)
   expect not tab.overflows_horizontally(css(".register li:last-child small"))
   expect not tab.overflows_horizontally(css("html"))
 
