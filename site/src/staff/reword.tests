@@ -1,5 +1,6 @@
 import test_tabs { BrowserTab, css, wait }
 import ../testing/samples { birthday, birthday_room, dear, link_to }
+import ../testing/sight { is_in_sight, window_of }
 import ../testing/steps {
   copied_address, forget, give_card, listed, open_quietly, orders, retitle, set_room, title_field,
   titles,
@@ -268,16 +269,12 @@ test "rewording leaves the typing for a new room, and its link goes when that ch
   expect tab.value("Order 1") == "PIRATE" and not tab.is_visible("Copy link")
 }
 
-fn is_in_sight(tab: BrowserTab, selector: Str) -> Bool {
-  box = tab.bounding_box(css(selector))
-  box.x >= 0.0 and box.x + box.width <= 360.0 and box.y >= 0.0 and box.y + box.height <= 640.0
-}
-
 test "on a small phone, the fullest room can be reworded, and each answer comes into sight" {
   set_time_limit(120s)
   (title, plea) = ("W".repeat(30), "W".repeat(80))
   tab = open_quietly("/#staff")
   tab.resize(360, 640)
+  phone = window_of(360, 640)
   addresses =
     ["Twin", "A", "B", "C", "D", title].map(name => link_to(birthday_room, title: name, plea: plea))
   store_dear_in(tab, addresses)
@@ -288,19 +285,19 @@ test "on a small phone, the fullest room can be reworded, and each answer comes 
   tab.type("Plea for MUM", "{plea}W")
   tab.press_in(title_field, "enter")
   wait(1s)
-  expect is_in_sight(tab, "dialog") and is_in_sight(tab, "dialog .fault")
+  expect is_in_sight(tab, "dialog", phone) and is_in_sight(tab, "dialog .fault", phone)
 
   tab.type("Plea for MUM", plea)
   tab.type(title_field, "Twin")
   tab.press_in(title_field, "enter")
   wait(1s)
-  expect is_in_sight(tab, "dialog") and is_in_sight(tab, "dialog [role=alert]")
+  expect is_in_sight(tab, "dialog", phone) and is_in_sight(tab, "dialog [role=alert]", phone)
 
   // The second time, the sums are on the page already, far above the button.
   tab.click("Cancel")
   for _ in 0..2 {
     retitle(tab, tab.texts(css(".register li:last-child a"))[0], "Last")
     wait(1s)
-    expect is_in_sight(tab, "#ready .sums") and tab.is_focused(css("#ready"))
+    expect is_in_sight(tab, "#ready .sums", phone) and tab.is_focused(css("#ready"))
   }
 }

@@ -1,4 +1,5 @@
 import test_tabs { BrowserTab, css, wait }
+import ../testing/sight { is_in_sight, window_of }
 import ../testing/steps { copied_address, follow_hints, open_quietly, orders, set_room, status }
 
 with test_tabs
@@ -157,8 +158,6 @@ test "on a small phone, the page's answer is brought into sight" {
   tab.type("Order 4", last)
   tab.press_in("Title", "enter")
   wait(1s)
-  box = tab.bounding_box(css(answer))
-  expect box.y >= 0.0
-    and box.y + box.height <= 640.0
-    and not tab.overflows_horizontally(css("html"))
+  expect is_in_sight(tab, answer, window_of(360, 640))
+  expect not tab.overflows_horizontally(css("html"))
 }
