@@ -1,0 +1,61 @@
+// Which rooms are listed, as one tab sets, opens and forgets them.
+import test_tabs { css }
+import ../testing/samples { dear, link_to }
+import ../testing/steps { follow_hints, forget, give, listed, open_quietly, orders, set_room }
+
+with test_tabs
+
+test "two rooms with the same words keep their own cards, and one can be forgotten" {
+  tab = open_quietly("/#study")
+  give(tab, "+boat -bat +pen")
+  tab.click("Staff Room")
+  for title in ["One", "Two"] {
+    set_room(tab, ["DEAR"], title: title)
+    tab.click("Play the room")
+    follow_hints(tab)
+    tab.click("Set a reply")
+  }
+
+  tab.reload()
+  expect tab.is_visible("3 cards")
+  expect listed(tab) == "One / DEAR: 1 of 1 given / Two / DEAR: 1 of 1 given"
+  link = tab.attribute("One", "href") else panic("a link has an address")
+
+  tab.click("Forget One")
+  tab.click("Keep it")
+  expect tab.is_visible("3 cards") and tab.is_visible("One")
+  forget(tab, "One")
+  tab.reload()
+  expect tab.is_visible("2 cards") and listed(tab) == "Two / DEAR: 1 of 1 given"
+
+  tab.visit("/{link}")
+  expect orders(tab) == "DEAR"
+  tab.click("2 cards")
+  expect tab.texts(css("main li button")) == ["Send OPEN", "Send DEAR"]
+}
+
+test "a room is listed once, however often it's set or opened" {
+  tab = open_quietly("/#staff")
+  set_room(tab, ["DEAR"], title: "Set")
+  expect listed(tab) == "Set / DEAR: 0 of 1 given"
+  set_room(tab, [" dear"], title: "Set")
+  tab.click("Play the room")
+  for _ in 0..2 {
+    tab.visit(link_to("{dear} pie+rat=pirate", title: "Sent"))
+    tab.reload()
+  }
+
+  give(tab, "+rat +pie")
+  tab.visit("/#box-1")
+  tab.click("Staff Room")
+  expect listed(tab) == "Set / DEAR: 0 of 1 given / Sent / DEAR, PIRATE: 1 of 2 given"
+}
+
+test "half of a link, or words that are refused, add nothing to the list" {
+  link = link_to(dear, title: "Zoë's 7th", plea: "<b>Who's 7?</b> 100% + cake & 🎂 #1")
+  tab = open_quietly(link[..link.size / 2])
+  expect tab.is_visible("Someone has spilled tea on this room")
+  tab.click("Staff Room")
+  set_room(tab, ["FOX"])
+  expect listed(tab) == ""
+}
