@@ -1,8 +1,11 @@
 // How the list is stored: through a crash, when storage is full, and from an earlier release.
-import test_tabs { css, open_tab, wait }
+import test_tabs { open_tab, wait }
 import ../testing/samples { dear, link_to }
 import ../testing/steps { forget, listed, open_quietly, orders, retitle, set_room, titles }
-import ../testing/stored { cards_key, note_key, store_dear_in, store_earlier_list, store_note }
+import ../testing/stored {
+  cards_key, earlier_list_key, filed_entry, has_failed_to_save, note_key, store_dear_in,
+  store_earlier_list, store_note,
+}
 
 with test_tabs
 
@@ -13,12 +16,27 @@ test "opening a room doesn't write to the saved cards" {
   expect orders(tab) == "DEAR" and tab.stored(:unsent, cards_key) == "tea leaves"
 }
 
+// A crash spares the list's entries, and undoes the latest writes to :local. What was in :unsent
+// comes back a moment after the next page opens.
 test "a room that's the first thing opened after a crash is listed" {
-  tab = open_quietly(link_to(dear, title: "New"))
-  store_earlier_list(tab, [link_to(dear, title: "Old")])
+  (oldest, older) = (link_to(dear, title: "Oldest"), link_to(dear, title: "Older"))
+  crashed = open_quietly("/#staff")
+  store_earlier_list(crashed, [oldest])
+  store_note(crashed, older)
+  set_room(crashed, ["DEAR"], title: "Old")
+  expect filed_entry(crashed) is not none and crashed.stored(:local, note_key) is none
+
+  store_note(crashed, older, is_heard: false)
+  crashed.store(:unsent, earlier_list_key, none, is_heard: false)
+  crashed.close()
+
+  tab = open_tab(link_to(dear, title: "New"))
+  store_earlier_list(tab, [oldest])
   wait(5s)
   tab.click("Staff Room")
-  expect listed(tab) == "Old / DEAR: 0 of 1 given / New / DEAR: 0 of 1 given"
+  if each(false, true) { tab.reload() }
+  expect listed(tab)
+    == ["Oldest", "Older", "Old", "New"].map(title => "{title} / DEAR: 0 of 1 given").join(" / ")
 }
 
 test "a room whose tab closed before it was filed is listed, and a crash doesn't undo forgetting it" {
@@ -40,7 +58,7 @@ test "a room is listed until the page is reloaded, even if the browser can save 
   tab.set_storage_full(true)
   for title in ["One", "Two"] { set_room(tab, ["DEAR"], title: title) }
 
-  expect titles(tab) == ["One", "Two"] and tab.is_visible(css("#notices [role=alert]"))
+  expect titles(tab) == ["One", "Two"] and has_failed_to_save(tab)
 }
 
 test "an earlier release's rooms keep their order and cards, and can be forgotten and reworded" {

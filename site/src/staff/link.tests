@@ -2,6 +2,7 @@ import test_tabs { css, wait }
 import ../solver
 import ../testing/samples { cards_of, dear, happy, link_to, mum }
 import ../testing/steps { follow_hints, give, open_quietly, orders }
+import ../testing/stored { all_stored, has_failed_to_save }
 
 // A link as someone might make it by hand.
 fn forged(sums: Str, decoys: Str, title: Str = "", plea: Str = "") -> Text {
@@ -106,10 +107,17 @@ test "any right sum counts, and one that strands another order is a dead end" wi
 
 test "a damaged link gets the spilled-tea page, and saves nothing" with test_tabs {
   tab = open_quietly("/#study")
-  before = [tab.stored_keys(:unsent), tab.stored_keys(:local)]
+  before = all_stored(tab)
+  is_full = each(false, true)
+  tab.set_storage_full(is_full)
   tab.visit("/#{each("set-", "set-!", forged(dear, seven)[..60], forged(dear, "bag"))}")
   expect tab.is_visible("Someone has spilled tea on this room")
-  expect [tab.stored_keys(:unsent), tab.stored_keys(:local)] == before
+  wait(5s)
+  expect all_stored(tab) == before and not has_failed_to_save(tab)
+
+  // A good link does try to save.
+  tab.visit(link_to(dear))
+  expect has_failed_to_save(tab) == is_full
 }
 
 fn opened(address: Str) -> Room { room_at(address) else panic("it's a good link") }

@@ -5,7 +5,7 @@ import ../testing/steps {
   copied_address, forget, give_card, listed, open_quietly, orders, retitle, set_room, title_field,
   titles,
 }
-import ../testing/stored { store_dear_in }
+import ../testing/stored { all_stored, filed_entry, has_failed_to_save, store_dear_in, store_note }
 
 with test_tabs
 
@@ -133,14 +133,17 @@ test "text that's too long is refused beside its field, and Cancel leaves the ro
 test "saving without a change offers the link and the worksheet, and changes nothing" {
   set_time_limit(120s)
   tab = open_quietly("/#staff")
+  store_note(tab, link_to(dear, title: "Mum"))
   address = finish_dear(tab, "Mum")
   tab.reload()
-  before = tab.stored_keys(:unsent).map(key => tab.stored(:unsent, key))
+  expect filed_entry(tab) is not none
+  before = all_stored(tab)
+  tab.set_storage_full(each(false, true))
   tab.click("Reword Mum")
   tab.click("Save")
   expect copied_address(tab) == address
   expect listed(tab) == "Mum / DEAR: 1 of 1 given" and tab.is_visible("1 card")
-  expect tab.stored_keys(:unsent).map(key => tab.stored(:unsent, key)) == before
+  expect all_stored(tab) == before and not has_failed_to_save(tab)
 
   tab.click("Print a worksheet")
   tab.set_printing(true)

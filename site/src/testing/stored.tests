@@ -1,6 +1,6 @@
 // What a browser might have stored. The keys and the JSON are spelled out here, and mustn't come
 // from the page's code, so that a change to either fails the tests as it would fail old saves.
-import test_tabs { BrowserTab }
+import test_tabs { BrowserTab, TabStorageArea, css }
 import ./samples { dear }
 
 pub const cards_key = "teapot-rebus"
@@ -22,9 +22,11 @@ pub fn store_dear_in(tab: BrowserTab, addresses: [Text], is_heard: Bool = true) 
 }
 
 // Earlier releases had one key for the whole list of rooms.
+pub const earlier_list_key = "teapot-rebus-rooms"
+
 pub fn store_earlier_list(tab: BrowserTab, addresses: [Text]) {
   ids = addresses.map(address => id_of(address))
-  tab.store(:unsent, "teapot-rebus-rooms", `{"ids": [` + quoted(ids.map(id => id[..])) + "]}")
+  tab.store(:unsent, earlier_list_key, `{"ids": [` + quoted(ids.map(id => id[..])) + "]}")
 }
 
 pub const note_key = "teapot-rebus-note/1"
@@ -34,3 +36,20 @@ pub fn store_note(tab: BrowserTab, address: Str, is_heard: Bool = true) {
   note = `{"room": "` + id_of(address) + `", "at": "2027-03-01T09:00:00Z"}`
   tab.store(:local, note_key, note, is_heard: is_heard)
 }
+
+// The list's entry for the room of `store_note`, once a page has filed that note.
+pub fn filed_entry(tab: BrowserTab) -> Text? {
+  tab.stored_file("teapot-rebus-roll/1")?.body.utf8_lossy()
+}
+
+// Every key and value in every area, and that entry. A test can't list the other entries, whose
+// keys are random. To show that none is written, fill the storage and ask `has_failed_to_save`.
+pub fn all_stored(tab: BrowserTab) -> List<(Text, Text?)> {
+  texts = TabStorageArea.all.flat_map(area => {
+    tab.stored_keys(area).map(key => ("{area.name} {key}", tab.stored(area, key)))
+  })
+
+  texts + [("entry", filed_entry(tab))]
+}
+
+pub fn has_failed_to_save(tab: BrowserTab) -> Bool { tab.is_visible(css("#notices [role=alert]")) }
