@@ -93,6 +93,15 @@ test "Lost Property can be reached from a mistyped box" {
   expect tab.address() == "/#box-1"
 }
 
+test "a box's number may have leading zeros, which its link shows" {
+  tab = open_quietly("/#box-01")
+  expect orders(tab) == "STOP, SPIN, RECITE, DEPART"
+  expect tab.attribute("Lost Property box 01", "href") == "#box-01"
+  give(tab, "+snail +pot -nail")
+  tab.visit("/#box-1")
+  expect orders(tab) == "STOP ✓, SPIN, RECITE, DEPART" and tab.is_visible("1 card")
+}
+
 test "the front page and every link lead to a real screen, however the story's progress changes" {
   set_time_limit(120s)
   address = each("/", "/#ending", "/#tower", "/#cards", "/#card-", "/#box-", "/#box-4294967296")

@@ -1,5 +1,5 @@
 import test_tabs { css, open_tab }
-import ../testing/steps { give, open_quietly, status }
+import ../testing/steps { copied_address, give, open_quietly, status }
 
 with test_tabs
 
@@ -17,6 +17,21 @@ test "a solved rebus can be sent to a friend, who sees the same sum" {
   friend.click("Check")
   expect status(friend) == "HELP! Top of the class."
   expect friend.texts(css("figcaption, .face b")) == ["HORN", "+", "APPLE", "−", "APRON", "= ?"]
+}
+
+test "a card's link still opens once its order is taken back" {
+  tab = open_quietly("/#study")
+  give(tab, "+boat -bat +pen")
+  tab.click("Send to a friend")
+  address = copied_address(tab)
+  tab.click("Close")
+  tab.click("Take it back")
+  expect tab.is_visible("0 cards")
+
+  tab.visit(address)
+  tab.type("Your answer", "open")
+  tab.click("Check")
+  expect status(tab) == "OPEN! Top of the class."
 }
 
 test "the album has a card for each order that stands" {

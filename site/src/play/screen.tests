@@ -2,7 +2,7 @@
 import test_tabs { BoundingBox, BrowserTab, css, open_blank_tab, wait }
 import ../testing/samples { birthday, birthday_room, dear, happy, link_to, mum }
 import ../testing/sight { is_in_sight, is_inside, window_of }
-import ../testing/steps { give_card, line, line_up, on_shelves, open_quietly, orders, status }
+import ../testing/steps { give, give_card, line, line_up, on_shelves, open_quietly, orders, status }
 
 with test_tabs
 
@@ -127,6 +127,18 @@ test "in a short window, the Kitchen's line and refusal are in sight" {
   line_up(tab, "+plate -hat")
   expect line(tab) == "PLATE" and status(tab) == "To subtract HAT, you'd be short of H."
   expect is_on_easel(tab, whole_blackboard, window_of(360, 560))
+}
+
+test "in the smallest window, a dead end's message and its way out are in sight" {
+  set_time_limit(120s)
+  tab = open_quietly("/#tower")
+  tab.resize(360, 500)
+  give(tab, "+ham +sun +rat -star")
+  expect tab.has_text(css(".dead-end"), "Your sum for HUMAN was right")
+  expect is_on_easel(tab, ".dead-end p, .blackboard footer button", window_of(360, 500))
+
+  tab.click("Take back HUMAN")
+  expect tab.is_visible("0 cards") and tab.is_enabled("Add star")
 }
 
 // The sizes are on both sides of each change of layout. Each order has eight letters.

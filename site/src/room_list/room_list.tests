@@ -1,7 +1,9 @@
 // Which rooms are listed, as one tab sets, opens and forgets them.
 import test_tabs { css }
 import ../testing/samples { dear, link_to }
-import ../testing/steps { follow_hints, forget, give, listed, open_quietly, orders, set_room }
+import ../testing/steps {
+  copied_address, follow_hints, forget, give, listed, open_quietly, orders, set_room,
+}
 
 with test_tabs
 
@@ -49,6 +51,20 @@ test "a room is listed once, however often it's set or opened" {
   tab.visit("/#box-1")
   tab.click("Staff Room")
   expect listed(tab) == "Set / DEAR: 0 of 1 given / Sent / DEAR, PIRATE: 1 of 2 given"
+}
+
+test "a link that has lost its last ten characters leaves a friend with no cards and no rooms" {
+  tab = open_quietly("/#staff")
+  set_room(tab, ["DEAR"], title: "Mum")
+  address = copied_address(tab)
+  friend = open_quietly(address[..address.size - 10], browser: "friend")
+  expect friend.is_visible("Someone has spilled tea on this room")
+  friend.click("Staff Room")
+  friend.reload()
+  expect friend.is_visible("0 cards")
+  expect friend.is_visible(
+    "Each room that you set, or that a friend sends you, will be listed here."
+  )
 }
 
 test "half of a link, or words that are refused, add nothing to the list" {

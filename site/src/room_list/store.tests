@@ -90,3 +90,18 @@ test "new rooms follow an earlier release's, and one of each can be made into on
   tab.reload()
   expect titles(tab).join(" ") == after
 }
+
+test "an earlier release's room that's forgotten and opened again goes last" {
+  first_week = link_to("pie+rat=pirate", title: "Week 1")
+  tab = open_quietly("/#staff")
+  store_earlier_list(tab, [first_week, link_to("ant+pie-pin=tea", title: "Week 2")])
+  set_room(tab, ["DEAR"], title: "Week 3")
+  forget(tab, "Week 1")
+  tab.reload()
+  expect titles(tab) == ["Week 2", "Week 3"]
+
+  tab.visit(first_week)
+  tab.click("Staff Room")
+  tab.reload()
+  expect titles(tab) == ["Week 2", "Week 3", "Week 1"]
+}

@@ -5,7 +5,10 @@ import ../testing/steps {
   copied_address, forget, give_card, listed, open_quietly, orders, retitle, set_room, title_field,
   titles,
 }
-import ../testing/stored { all_stored, filed_entry, has_failed_to_save, store_dear_in, store_note }
+import ../testing/stored {
+  all_stored, cards_key, earlier_list_key, filed_entry, has_failed_to_save, store_dear_in,
+  store_earlier_list, store_note,
+}
 
 with test_tabs
 
@@ -53,6 +56,17 @@ test "the old link opens with the old wording, and starts afresh" {
   tab.visit(old_address)
   expect heading(tab) == "Mun" and orders(tab) == "DEAR"
   expect shelves(tab) == "SHIP MOP POT BELL PLANET CANE LADDER CANDLE MOTH PEN"
+  tab.click("Staff Room")
+  expect listed(tab) == "Mum / DEAR: 1 of 1 given / Mun / DEAR: 0 of 1 given"
+}
+
+test "going Back to the old link opens it afresh" {
+  tab = open_quietly(link_to(dear, title: "Mun"))
+  give_card(tab, dear)
+  tab.click("Staff Room")
+  retitle(tab, "Mun", "Mum")
+  tab.back()
+  expect heading(tab) == "Mun" and orders(tab) == "DEAR"
   tab.click("Staff Room")
   expect listed(tab) == "Mum / DEAR: 1 of 1 given / Mun / DEAR: 0 of 1 given"
 }
@@ -130,6 +144,32 @@ test "text that's too long is refused beside its field, and Cancel leaves the ro
   expect tab.texts(css(".thought")) == ["b".repeat(80)]
 }
 
+test "Escape closes the dialog, or Forget's question, and leaves the room as it was" {
+  tab = open_quietly("/#staff")
+  set_room(tab, ["DEAR"], title: "Mum")
+  tab.click("Reword Mum")
+  tab.type(title_field, "Gran")
+  tab.press("escape")
+  expect not tab.is_visible(css("dialog")) and titles(tab) == ["Mum"]
+
+  tab.click("Forget Mum")
+  expect tab.is_visible(css("dialog"))
+  tab.press("escape")
+  expect not tab.is_visible(css("dialog")) and titles(tab) == ["Mum"]
+}
+
+test "saving without a change offers that room, and leaves it in its place" {
+  tab = open_quietly("/#staff")
+  for title in ["One", "Two", "Three"] { set_room(tab, ["DEAR"], title: title) }
+
+  tab.reload()
+  tab.click("Reword Two")
+  tab.click("Save")
+  expect tab.texts(css("#ready h3")) == ["Two"]
+  tab.reload()
+  expect titles(tab) == ["One", "Two", "Three"]
+}
+
 test "saving without a change offers the link and the worksheet, and changes nothing" {
   set_time_limit(120s)
   tab = open_quietly("/#staff")
@@ -200,6 +240,8 @@ test "another room's wording is refused while both have cards" {
   expect listed(tab) == "Mum / DEAR: 1 of 1 given" and tab.is_visible("1 card")
 }
 
+const gone = "This room has been reworded or forgotten in another tab."
+
 test "when two tabs reword one room, the second is refused and the card stays with the first's" {
   set_time_limit(120s)
   first = open_quietly("/#staff")
@@ -209,9 +251,34 @@ test "when two tabs reword one room, the second is refused and the card stays wi
   second.type(title_field, each("Mum", "Mother"))
   retitle(first, "Mun", "Mum")
   second.click("Save")
-  expect refusal(second) == "This room has been reworded or forgotten in another tab."
+  expect refusal(second) == gone
   second.reload()
   expect listed(second) == "Mum / DEAR: 1 of 1 given"
+}
+
+test "new wording is refused for a room that's been forgotten in another tab" {
+  first = open_quietly("/#staff")
+  set_room(first, ["DEAR"], title: "Mun")
+  second = open_quietly("/#staff")
+  second.click("Reword Mun")
+  second.type(title_field, "Mum")
+  forget(first, "Mun")
+  second.click("Save")
+  expect refusal(second) == gone
+  second.reload()
+  expect listed(second) == ""
+}
+
+test "it's refused even if this tab missed the room's going from the save or an earlier list" {
+  tab = open_quietly("/#staff")
+  addresses = [link_to(dear, title: "Mun")]
+  was_played = each(false, true)
+  if was_played { store_dear_in(tab, addresses) } else { store_earlier_list(tab, addresses) }
+  tab.click("Reword Mun")
+  tab.type(title_field, "Mum")
+  tab.store(:unsent, if was_played { cards_key } else { earlier_list_key }, none, is_heard: false)
+  tab.click("Save")
+  expect refusal(tab) == gone and listed(tab) == ""
 }
 
 test "a card that's made in another tab during the typing goes with the room" {
@@ -258,6 +325,28 @@ test "a room keeps its card when the browser can't save the new wording" {
   expect listed(tab) == "Mother / DEAR: 1 of 1 given"
   tab.reload()
   expect listed(tab) == "Mun / DEAR: 1 of 1 given"
+}
+
+test "an earlier release's room can be reworded twice when the browser can't save" {
+  tab = open_quietly("/#staff")
+  store_earlier_list(tab, [link_to(dear, title: "Mun")])
+  tab.set_storage_full(true)
+  retitle(tab, "Mun", "Mum")
+  retitle(tab, "Mum", "Mother")
+  expect titles(tab) == ["Mother"]
+}
+
+test "a reworded room is offered in place of the form's refusal, which in turn puts it away" {
+  tab = open_quietly("/#staff")
+  set_room(tab, ["DEAR"], title: "Mun")
+  set_room(tab, [each("GO", "FOX")])
+  refused = tab.texts(css("form .fault")).join("")
+  retitle(tab, "Mun", "Mum")
+  expect tab.texts(css("form .fault")).join("") == "" and tab.is_visible("Copy link")
+
+  tab.click("Stock the room")
+  expect not refused.is_empty() and tab.texts(css("form .fault")).join("") == refused
+  expect not tab.is_visible("Copy link")
 }
 
 test "rewording leaves the typing for a new room, and its link goes when that changes" {
