@@ -2,7 +2,7 @@
 import json { Json }
 import storage
 import ./card { Card }
-import ./listing
+import ./room_list/store
 import ./room { Room, box_id }
 import ./save { Saved }
 import ./school
@@ -16,7 +16,7 @@ live saved_earlier = storage.slot("teapot-rebus", Saved())
 live saved = storage.slot("teapot-rebus", @saved_earlier.value, area: :unsent)
 
 // The ids of the rooms that earlier releases listed, which head the list. They can be reworded and
-// forgotten, but a new room goes in listing.stet.
+// forgotten, but a new room goes in room_list/store.stet.
 data Opened { ids: List<Text> = [] }
 Opened is Json
 
@@ -25,7 +25,7 @@ live opened = storage.slot("teapot-rebus-rooms", Opened {}, area: :unsent)
 pub live cards = @saved.value.album()
 
 // A room that has been played is among these, even if it couldn't be listed.
-live listed = Set.of(@opened.value.ids + listing.rooms + @saved.value.ids())
+live listed = Set.of(@opened.value.ids + store.rooms + @saved.value.ids())
 pub live set_rooms = @listed.keys().filter_map(link.room_at)
 
 pub fn visit_to(room: Room) -> Visit { @saved.value.visit_to(room) }
@@ -58,13 +58,13 @@ pub fn give(room: Room, card: Card) {
 pub fn withdraw(room: Room, card: Card) { @saved.change(saved => saved.withdraw(room, card)) }
 
 pub fn remember(room: Room) {
-  if room.setting is not none { listing.add(room.id()) }
+  if room.setting is not none { store.add(room.id()) }
 }
 
 pub fn forget(room: Room) {
   @saved.change(saved => saved.forget(room))
   @opened.change(opened => opened.ids.retain(id => id != room.id()))
-  listing.forget(room.id())
+  store.forget(room.id())
 }
 
 pub type Refusal = both_have_cards | gone
@@ -83,11 +83,11 @@ pub fn reword(room: Room, reworded: Room) {
     is_saved
   })
 
-  is_listed = was_played or listing.rooms.has(from)
+  is_listed = was_played or store.rooms.has(from)
   @opened.change(opened => {
     if not is_listed and not opened.ids.has(from) { fail Refusal.gone }
     opened.ids = opened.ids.filter(id => id != to).map(id => if id == from { to } else { id })
   })
 
-  listing.reword(from, to)
+  store.reword(from, to)
 }

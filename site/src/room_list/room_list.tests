@@ -2,7 +2,7 @@
 import test_tabs { css }
 import ../testing/samples { dear, link_to }
 import ../testing/steps {
-  copied_address, follow_hints, forget, give, listed, open_quietly, orders, set_room,
+  copied_address, follow_hints, forget_room, give, listed, open_quietly, orders, set_room,
 }
 
 with test_tabs
@@ -26,7 +26,7 @@ test "two rooms with the same words keep their own cards, and one can be forgott
   tab.click("Forget One")
   tab.click("Keep it")
   expect tab.is_visible("3 cards") and tab.is_visible("One")
-  forget(tab, "One")
+  forget_room(tab, "One")
   tab.reload()
   expect tab.is_visible("2 cards") and listed(tab) == "Two / DEAR: 1 of 1 given"
 

@@ -1,7 +1,7 @@
 // How the list is stored: through a crash, when storage is full, and from an earlier release.
 import test_tabs { open_tab, wait }
 import ../testing/samples { dear, link_to }
-import ../testing/steps { forget, listed, open_quietly, orders, retitle, set_room, titles }
+import ../testing/steps { forget_room, listed, open_quietly, orders, retitle, set_room, titles }
 import ../testing/stored {
   cards_key, earlier_list_key, filed_entry, has_failed_to_save, note_key, store_dear_in,
   store_earlier_list, store_note,
@@ -45,7 +45,7 @@ test "a room whose tab closed before it was filed is listed, and a crash doesn't
   store_note(tab, brief)
   expect titles(tab) == ["Brief"]
   if each(false, true) { tab.reload() }
-  forget(tab, "Brief")
+  forget_room(tab, "Brief")
   expect tab.stored(:local, note_key) is none
 
   store_note(tab, brief, is_heard: false)
@@ -73,7 +73,7 @@ test "an earlier release's rooms keep their order and cards, and can be forgotte
 
   tab.reload()
   expect titles(tab) == ["Week 1", "Week 2", "Week 3"] and tab.is_visible("1 card")
-  forget(tab, "Week 1")
+  forget_room(tab, "Week 1")
   retitle(tab, "Week 2", "Half term")
   tab.reload()
   expect listed(tab) == "Half term / TEA: 0 of 1 given / Week 3 / DEAR: 1 of 1 given"
@@ -96,7 +96,7 @@ test "an earlier release's room that's forgotten and opened again goes last" {
   tab = open_quietly("/#staff")
   store_earlier_list(tab, [first_week, link_to("ant+pie-pin=tea", title: "Week 2")])
   set_room(tab, ["DEAR"], title: "Week 3")
-  forget(tab, "Week 1")
+  forget_room(tab, "Week 1")
   tab.reload()
   expect titles(tab) == ["Week 2", "Week 3"]
 

@@ -3,7 +3,8 @@ import random
 import test_tabs { BrowserTab, open_tab, wait }
 import ../testing/samples { dear, link_to }
 import ../testing/steps {
-  follow_hints, forget, give, give_card, listed, open_quietly, orders, retitle, set_room, titles,
+  follow_hints, forget_room, give, give_card, listed, open_quietly, orders, retitle, set_room,
+  titles,
 }
 import ../testing/stored { cards_key, store_dear_in }
 
@@ -14,7 +15,7 @@ test "a room that's forgotten in one tab starts afresh in another, and is listed
   follow_hints(player)
   wait(5s)
   tab = open_quietly("/#staff")
-  forget(tab, "One")
+  forget_room(tab, "One")
   wait(1s)
   expect orders(player) == "DEAR" and listed(tab) == ""
 
@@ -27,7 +28,7 @@ test "a tab that missed another's cards doesn't lose them by forgetting a room" 
   tab = open_quietly(link_to(dear, title: "One"))
   tab.click("Staff Room")
   store_dear_in(tab, ["One", "Two"].map(title => link_to(dear, title: title)), is_heard: false)
-  forget(tab, "One")
+  forget_room(tab, "One")
   expect tab.is_visible("1 card") and listed(tab) == "Two / DEAR: 1 of 1 given"
 }
 
@@ -36,7 +37,7 @@ test "a room that's forgotten just after another tab opened it stays gone until 
   set_room(tab, ["DEAR"], title: "Mun")
   player = open_tab(link_to(dear, title: "Mun"))
   wait(500ms)
-  forget(tab, "Mun")
+  forget_room(tab, "Mun")
   wait(5s)
   tab.reload()
   expect listed(tab) == ""
@@ -63,7 +64,7 @@ test "a tab that missed a room's being forgotten doesn't bring it back by taking
   wait(5s)
   tab = open_quietly("/#staff")
   with_card = tab.stored(:unsent, cards_key)
-  forget(tab, "Mun")
+  forget_room(tab, "Mun")
   wait(1s)
 
   // The player's tab is shown the card again, and then misses its going.
@@ -128,7 +129,7 @@ test "whatever the tabs do, the list has just the rooms that were set, opened or
       }
       :forget(title) => {
         if not expected.has(title) { continue }
-        forget(tab, title.name)
+        forget_room(tab, title.name)
         expected.retain(other => other != title)
         played.retain(other => other != title)
       }

@@ -2,8 +2,8 @@ import test_tabs { BrowserTab, css, wait }
 import ../testing/samples { birthday, birthday_room, dear, link_to }
 import ../testing/sight { is_in_sight, window_of }
 import ../testing/steps {
-  copied_address, forget, give_card, listed, open_quietly, orders, retitle, set_room, title_field,
-  titles,
+  copied_address, forget_room, give_card, listed, open_quietly, orders, retitle, set_room,
+  title_field, titles,
 }
 import ../testing/stored {
   all_stored, cards_key, earlier_list_key, filed_entry, has_failed_to_save, store_dear_in,
@@ -235,7 +235,7 @@ test "another room's wording is refused while both have cards" {
   expect listed(tab) == "Mun / DEAR: 1 of 1 given / Mum / DEAR: 1 of 1 given"
   expect tab.is_visible("2 cards")
 
-  forget(tab, "Mum")
+  forget_room(tab, "Mum")
   retitle(tab, "Mun", "Mum")
   expect listed(tab) == "Mum / DEAR: 1 of 1 given" and tab.is_visible("1 card")
 }
@@ -262,7 +262,7 @@ test "new wording is refused for a room that's been forgotten in another tab" {
   second = open_quietly("/#staff")
   second.click("Reword Mun")
   second.type(title_field, "Mum")
-  forget(first, "Mun")
+  forget_room(first, "Mun")
   second.click("Save")
   expect refusal(second) == gone
   second.reload()

@@ -7,7 +7,7 @@ import ../wording { capitals }
 import ./fields { Field, PleaField, TitleField }
 import ./limits { longest_word, shortest_word }
 import ./link
-import ./register { Register }
+import ../room_list/list_view { ListView }
 import ./reword { RewordDialog }
 import ./typing { Fault, Outcome, Typing }
 import ./worksheet { Worksheet }
@@ -61,7 +61,7 @@ pub view StaffRoom() {
       <Ready key={room.id()} room={room}/>
       <Worksheet room={room}/>
     }
-    <Register on.reword={@rewording = value}/>
+    <ListView on.reword={@rewording = value}/>
   </main>
   if @rewording is some(listed) {
     <RewordDialog room={listed} on.save={offer(value)} on.close={@rewording = none}/>

@@ -55,7 +55,7 @@ pub fn listed(tab: BrowserTab) -> Text {
 
 pub fn titles(tab: BrowserTab) -> List<Text> { tab.texts(css(".register li a")) }
 
-pub fn forget(tab: BrowserTab, title: Str) {
+pub fn forget_room(tab: BrowserTab, title: Str) {
   tab.click("Forget {title}")
   tab.click("Forget it")
 }

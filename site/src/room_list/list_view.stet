@@ -1,23 +1,23 @@
 // The rooms that have been set or opened in this browser.
 import widgets/dialog
-import ../listing
+import ./store
 import ../progress
 import ../room { Room }
 import ../visit { Visit }
 import ../wording { capitals }
-import ./link
+import ../staff/link
 
-pub view Register(on.reword: Room) {
+pub view ListView(on.reword: Room) {
   <section class="register" aria-label="Your rooms" tabindex="-1">
     <h3>"Your rooms"</h3>
-    if listing.is_loading {
+    if store.is_loading {
       <p>"Fetching the list…"</p>
     } else if progress.set_rooms.is_empty() {
       <p>"Each room that you set, or that a friend sends you, will be listed here."</p>
     } else {
       <ul class="list">
         for room in progress.set_rooms key room.id() {
-          <Entry room={room} on.reword={on.reword(room)}/>
+          <Row room={room} on.reword={on.reword(room)}/>
         }
       </ul>
     }
@@ -25,7 +25,7 @@ pub view Register(on.reword: Room) {
   </section>
 }
 
-view Entry(room: Room, on.reword) {
+view Row(room: Room, on.reword) {
   live tally = orders_given(progress.visit_to(room))
 
   <li>

@@ -1,6 +1,6 @@
 // What a row of the list shows, and what Forget's question does.
 import test_tabs { BrowserTab, css }
-import ./link
+import ../staff/link
 import ../testing/samples { birthday_room, cards_of, dear }
 import ../testing/steps { give_card, listed, open_quietly, set_room }
 

@@ -1,4 +1,4 @@
-// Keeps the Staff Room's list in the browser. roll.stet has its rules.
+// Keeps the Staff Room's list in the browser. rules.stet has its rules.
 //
 // Entries are records, which outlast a crash but take a moment to read and to save. A tab may be
 // closed sooner, so an opening is first noted in `:local`, and any later page can file it.
@@ -7,7 +7,7 @@
 import json
 import page
 import storage
-import ./roll { Entry, Note, Roll }
+import ./rules { Entry, Note, CurrentList }
 
 const note_prefix = "teapot-rebus-note/"
 
@@ -20,10 +20,10 @@ live other_tabs = storage.watch(note_prefix, on.outside_change: @notes = stored_
 // The notes that the browser had no space for, until they're filed.
 var unstored_notes = Map<Text, Note>()
 
-live roll = Roll { entries: @entries.all }
+live current = CurrentList { entries: @entries.all }
 
 pub live is_loading = @entries.is_loading
-pub live rooms = @roll.rooms(@notes)
+pub live rooms = @current.rooms(@notes)
 
 fn stored_notes() -> Map<Text, Note> {
   var found = Map<Text, Note>()
@@ -37,7 +37,7 @@ fn stored_notes() -> Map<Text, Note> {
 }
 
 pub fn add(room: Str) {
-  if @roll.has(room) { return }
+  if @current.has(room) { return }
   (key, note) = (page.uuid(), Note { room, at: Clock.now() })
   if not Storage.set(:local, "{note_prefix}{key}", json.encode(note)) {
     @unstored_notes[key] = note
@@ -63,17 +63,17 @@ action file_notes() {
 }
 
 // Every change starts from this, so that it covers a room which another tab has only just opened.
-fn up_to_date() -> Roll {
-  var roll_now = @roll, found = stored_notes()
+fn up_to_date() -> CurrentList {
+  var list = @current, found = stored_notes()
   for key, note in replace(edit @unstored_notes, Map()) { found[key] = note }
 
-  roll_now.file(found, Clock.now())
-  roll_now.drop_old_blanks(found, Clock.now())
-  roll_now
+  list.file(found, Clock.now())
+  list.drop_old_blanks(found, Clock.now())
+  list
 }
 
 // Only the entries that have changed are written, so other tabs' are left alone.
-fn save(changed: Roll) {
+fn save(changed: CurrentList) {
   for key, entry in changed.entries {
     if @entries.all.get(key) != entry { @entries.set(key, entry) }
   }

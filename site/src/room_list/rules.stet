@@ -14,17 +14,17 @@ pub Entry is Json
 // A crash can bring back a note that was removed in the last minute or so.
 const time_to_keep_blanks = 24h
 
-pub data Roll { entries: Map<Text, Entry> }
+pub data CurrentList { entries: Map<Text, Entry> }
 
-pub fn Roll.has(self, room: Str) -> Bool { @entries.any((_, entry) => entry.room == room) }
+pub fn CurrentList.has(self, room: Str) -> Bool { @entries.any((_, entry) => entry.room == room) }
 
 // Whether there's a note for the room that hasn't been filed.
-spec fn Roll.awaits(self, notes: Map<Text, Note>, room: Str) -> Bool {
+spec fn CurrentList.awaits(self, notes: Map<Text, Note>, room: Str) -> Bool {
   any key, note in notes { note.room == room and not @entries.has(key) }
 }
 
 // The notes that are still to be filed, oldest first.
-fn Roll.waiting(self, notes: Map<Text, Note>) -> List<(Text, Note)> {
+fn CurrentList.waiting(self, notes: Map<Text, Note>) -> List<(Text, Note)> {
   claim every pair in result { notes.get(pair.0) == pair.1 and not @entries.has(pair.0) }
   claim every key, note in notes { @entries.has(key) or result.has((key, note)) }
 
@@ -37,7 +37,7 @@ fn Roll.waiting(self, notes: Map<Text, Note>) -> List<(Text, Note)> {
 }
 
 // The rooms in order, and then those of the notes that are waiting. One may be there twice.
-pub fn Roll.rooms(self, notes: Map<Text, Note>) -> List<Text> {
+pub fn CurrentList.rooms(self, notes: Map<Text, Note>) -> List<Text> {
   claim every room: Text { result.has(room) == (@has(room) or @awaits(notes, room)) }
 
   var entries = List<(Text, Entry)>()
@@ -47,7 +47,7 @@ pub fn Roll.rooms(self, notes: Map<Text, Note>) -> List<Text> {
   entries.filter_map(((_, entry)) => entry.room) + @waiting(notes).map(((_, note)) => note.room)
 }
 
-pub fn Roll.file(edit self, notes: Map<Text, Note>, now: Moment) {
+pub fn CurrentList.file(edit self, notes: Map<Text, Note>, now: Moment) {
   // Every room that was opened is listed, and nothing else is added. No note counts twice.
   claim every room: Text {
     @has(room) == ((old self).has(room) or (old self).awaits(notes, room))
@@ -80,7 +80,7 @@ pub fn Roll.file(edit self, notes: Map<Text, Note>, now: Moment) {
 }
 
 // A new room goes last, even if the clock has been put back.
-fn Roll.after_all(self, at: Moment) -> Moment {
+fn CurrentList.after_all(self, at: Moment) -> Moment {
   var later = at
   for _, entry in @entries {
     if entry.room is not none and entry.at >= later { later = entry.at + 1ms }
@@ -89,7 +89,7 @@ fn Roll.after_all(self, at: Moment) -> Moment {
   later
 }
 
-pub fn Roll.forget(edit self, room: Str, now: Moment) {
+pub fn CurrentList.forget(edit self, room: Str, now: Moment) {
   claim not @has(room)
 
   // Its notes stay filed, so they can't bring it back, and no other room is touched.
@@ -104,7 +104,7 @@ pub fn Roll.forget(edit self, room: Str, now: Moment) {
 }
 
 // The room keeps its place, and another that has the new link becomes one with it.
-pub fn Roll.reword(edit self, from: Str, to: Str, now: Moment) {
+pub fn CurrentList.reword(edit self, from: Str, to: Str, now: Moment) {
   proved require from != to
   claim not @has(from) and @has(to) == (old self).has(from)
   claim every key: Text { @entries.has(key) == (old @entries).has(key) }
@@ -125,7 +125,7 @@ pub fn Roll.reword(edit self, from: Str, to: Str, now: Moment) {
   }
 }
 
-pub fn Roll.drop_old_blanks(edit self, notes: Map<Text, Note>, now: Moment) {
+pub fn CurrentList.drop_old_blanks(edit self, notes: Map<Text, Note>, now: Moment) {
   claim every key, entry in @entries { (old @entries).get(key) == entry }
   claim every key, entry in old @entries {
     @entries.has(key) or (entry.room is none and not notes.has(key))
