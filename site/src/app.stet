@@ -11,6 +11,7 @@ import ./masthead { Masthead }
 import ./play/screen { RoomScreen }
 import ./progress
 import ./room { set_prefix, staff_address }
+import ./room_list/room_list
 import ./school
 import ./staff/staff_room { StaffRoom }
 import ./visit { Visit }
@@ -18,7 +19,8 @@ import ./visit { Visit }
 // No handler gives an order unless the rules have chosen its card.
 claim before progress.give(_, given) { Visit.card_from returned some(given) }
 
-// No room is forgotten unless the player has confirmed it.
+// Neither a room nor its cards are forgotten unless the player has confirmed it.
+claim before room_list.forget(_) { dialog.confirm returned true }
 claim before progress.forget(_) { dialog.confirm returned true }
 
 const config = site.Config { base: "./" }

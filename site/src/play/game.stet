@@ -2,6 +2,7 @@
 import ../progress
 import ../rebus { Rebus, Term }
 import ../room { Room, staff_address }
+import ../room_list/room_list
 import ../solver
 import ../sound { Sound }
 import ../things { Thing }
@@ -53,7 +54,7 @@ pub helper game(room: Room) {
   pub live is_over = @visit.is_finished() or @wrong_turn is not none
 
   task tidy_save { progress.tidy(room) }
-  task list_room { progress.remember(room) }
+  task list_room { room_list.remember(room) }
 
   task forget_hints {
     restart on @plan, @card
@@ -123,6 +124,9 @@ pub helper game(room: Room) {
     progress.give(room, solved) catch _ {
       return refuse("Matron has been here already, in another tab.")
     }
+
+    // Another tab may have forgotten the room since this one opened it.
+    room_list.remember(room)
 
     choose(solved.word)
     rattle(:chime)

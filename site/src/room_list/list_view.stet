@@ -1,6 +1,6 @@
-// The rooms that have been set or opened in this browser.
+// The list of rooms as the Staff Room shows it.
 import widgets/dialog
-import ./store
+import ./room_list
 import ../progress
 import ../room { Room }
 import ../visit { Visit }
@@ -10,13 +10,13 @@ import ../staff/link
 pub view ListView(on.reword: Room) {
   <section class="register" aria-label="Your rooms" tabindex="-1">
     <h3>"Your rooms"</h3>
-    if store.is_loading {
+    if room_list.is_loading {
       <p>"Fetching the list…"</p>
-    } else if progress.set_rooms.is_empty() {
+    } else if room_list.rooms.is_empty() {
       <p>"Each room that you set, or that a friend sends you, will be listed here."</p>
     } else {
       <ul class="list">
-        for room in progress.set_rooms key room.id() {
+        for room in room_list.rooms key room.id() {
           <Row room={room} on.reword={on.reword(room)}/>
         }
       </ul>
@@ -67,5 +67,5 @@ action ask_to_forget(room: Room) {
     decline: "Keep it",
     is_destructive: true,
   )
-  if is_sure { progress.forget(room) }
+  if is_sure { room_list.forget(room) }
 }

@@ -1,7 +1,26 @@
-// The rules for the Staff Room's list. Each opening of a room makes a note under a new key, and the
+// The rules for the list of rooms. Each opening of a room makes a note under a new key, and the
 // note is filed once, as an entry under that key. So no tab writes over another's room, and a note
 // that's read again can't bring back a room that has gone.
 import json { Json }
+
+pub type Change = forget(room: Text) | reword(from: Text, to: Text)
+
+// What's listed in a room's place after the change, if anything. A reworded room keeps its place,
+// and another that has its new link becomes one with it.
+fn Change.successor_of(self, listed: Str) -> Text? {
+  match self {
+    :reword(from, to) if listed == from => to
+    :reword(_, gone) | :forget(gone) => if listed == gone { none } else { listed }
+  }
+}
+
+// The rooms that an earlier release listed. They can be reworded and forgotten, but none is added.
+pub data EarlierList { ids: List<Text> = [] }
+pub EarlierList is Json
+
+pub fn EarlierList.apply(edit self, change: Change) {
+  @ids = @ids.filter_map(id => change.successor_of(id))
+}
 
 pub data Note { room: Text, at: Moment }
 pub Note is Json { is_saved = true }
@@ -89,37 +108,38 @@ fn CurrentList.after_all(self, at: Moment) -> Moment {
   later
 }
 
-pub fn CurrentList.forget(edit self, room: Str, now: Moment) {
-  claim not @has(room)
-
-  // Its notes stay filed, so they can't bring it back, and no other room is touched.
+pub fn CurrentList.apply(edit self, change: Change, now: Moment) {
+  // Every note stays filed, so none can bring back a room that has gone.
   claim every key: Text { @entries.has(key) == (old @entries).has(key) }
-  claim every key, entry in old @entries {
-    @entries.get(key) == if entry.room == room { Entry { room: none, at: now } } else { entry }
+
+  // A room that's forgotten goes, and no other is touched.
+  claim if change is :forget(room) { not @has(room) }
+  claim if change is :forget(room) {
+    every key, entry in old @entries {
+      @entries.get(key) == if entry.room == room { Entry { room: none, at: now } } else { entry }
+    }
   }
 
-  for _, edit entry in @entries {
-    if entry.room == room { entry = Entry { room: none, at: now } }
+  // A room that's reworded gives its place to the new link, and no third room is touched.
+  claim if change is :reword(from, to) and from != to {
+    not @has(from) and @has(to) == (old self).has(from)
   }
-}
 
-// The room keeps its place, and another that has the new link becomes one with it.
-pub fn CurrentList.reword(edit self, from: Str, to: Str, now: Moment) {
-  proved require from != to
-  claim not @has(from) and @has(to) == (old self).has(from)
-  claim every key: Text { @entries.has(key) == (old @entries).has(key) }
-  claim every key, entry in old @entries {
-    if entry.room == from {
-      @entries.get(key) == Entry { room: to, at: entry.at }
-    } else {
-      entry.room == to or @entries.get(key) == entry
+  claim if change is :reword(from, to) {
+    every key, entry in old @entries {
+      if entry.room == from {
+        @entries.get(key) == Entry { room: to, at: entry.at }
+      } else {
+        entry.room == to or @entries.get(key) == entry
+      }
     }
   }
 
   for _, edit entry in @entries {
-    if entry.room == from {
-      entry.room = to
-    } else if entry.room == to {
+    room = entry.room else continue
+    if change.successor_of(room) is some(successor) {
+      entry.room = successor
+    } else {
       entry = Entry { room: none, at: now }
     }
   }

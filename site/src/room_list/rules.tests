@@ -25,14 +25,29 @@ test "notes that are filed together go in the order that they were made" {
 test "rooms that two tabs filed at the same moment keep their places when they're reworded" {
   var list = filed([note("b", "Ben")])
   list.entries["a"] = Entry { room: "Ann", at: noon }
-  list.reword("Ann", "Zoe", noon + 1s)
+  list.apply(:reword("Ann", "Zoe"), noon + 1s)
   expect list.rooms(Map()) == ["Zoe", "Ben"]
+}
+
+test "an earlier release's list is changed just as the current one is" {
+  rooms: List<Text> = ["Ann", "Ben", "Cy"]
+  (change, after) = each(
+    (Change.forget("Ben"), "Ann Cy"),
+    (Change.forget("Zoe"), "Ann Ben Cy"),
+    (Change.reword("Ben", "Zoe"), "Ann Zoe Cy"),
+    (Change.reword("Cy", "Ann"), "Ben Ann"),
+    (Change.reword("Zoe", "Ann"), "Ben Cy"),
+  )
+  var earlier = EarlierList { ids: rooms }, list = filed(rooms.map(room => note(room, room)))
+  earlier.apply(change)
+  list.apply(change, noon)
+  expect earlier.ids.join(" ") == after and list.rooms(Map()) == earlier.ids
 }
 
 test "a note that a crash brings back doesn't bring back its room" {
   notes = [note("first", "Mun"), note("again", "Mun")]
   var list = filed(notes)
-  list.forget("Mun", noon + 1m)
+  list.apply(:forget("Mun"), noon + 1m)
   list.drop_old_blanks(Map(), noon + 2m)
   for stale in notes { list.file(stale, noon + 100h) }
 

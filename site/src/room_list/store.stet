@@ -1,4 +1,4 @@
-// Keeps the Staff Room's list in the browser. rules.stet has its rules.
+// Keeps the list of rooms in the browser, by the rules in rules.stet.
 //
 // Entries are records, which outlast a crash but take a moment to read and to save. A tab may be
 // closed sooner, so an opening is first noted in `:local`, and any later page can file it.
@@ -7,10 +7,11 @@
 import json
 import page
 import storage
-import ./rules { Entry, Note, CurrentList }
+import ./rules { Change, CurrentList, EarlierList, Entry, Note }
 
 const note_prefix = "teapot-rebus-note/"
 
+live earlier = storage.slot("teapot-rebus-rooms", EarlierList {}, area: :unsent)
 live entries = storage.records<Entry>("teapot-rebus-roll")
 
 // Another tab's notes are shown but not filed, since a tab that's waking may hear of them late.
@@ -23,18 +24,12 @@ var unstored_notes = Map<Text, Note>()
 live current = CurrentList { entries: @entries.all }
 
 pub live is_loading = @entries.is_loading
-pub live rooms = @current.rooms(@notes)
 
-fn stored_notes() -> Map<Text, Note> {
-  var found = Map<Text, Note>()
-  for stored_key in Storage.keys(:local) {
-    key = stored_key.strip_prefix(note_prefix) else continue
-    text = Storage.get(:local, stored_key) else continue
-    found[key] = json.try_decode<Note>(text) else continue
-  }
+// The rooms' ids in order, with an earlier release's first. One may be there twice.
+pub live ids = @earlier.value.ids + @current.rooms(@notes)
 
-  found
-}
+// Takes in any change to an earlier release's list that this tab has missed.
+pub fn read_again() { @earlier.read_again() }
 
 pub fn add(room: Str) {
   if @current.has(room) { return }
@@ -46,13 +41,19 @@ pub fn add(room: Str) {
   file_notes()
 }
 
+pub fn apply(change: Change) {
+  @earlier.change(list => list.apply(change))
+  update_entries(change)
+  file_notes()
+}
+
 task catch_up { file_notes() }
 
 action file_notes() {
   restart if running
 
   await until not @is_loading
-  save(up_to_date())
+  update_entries(none)
 
   await until @entries.is_saved
   for key, _ in stored_notes() {
@@ -62,14 +63,16 @@ action file_notes() {
   @notes = stored_notes()
 }
 
-// Every change starts from this, so that it covers a room which another tab has only just opened.
-fn up_to_date() -> CurrentList {
-  var list = @current, found = stored_notes()
-  for key, note in replace(edit @unstored_notes, Map()) { found[key] = note }
+// The notes are filed first, so that a change covers a room which another tab has only just opened.
+fn update_entries(change: Change?) {
+  var list = copy @current, found = stored_notes()
+  for key, note in @unstored_notes { found[key] = note }
 
   list.file(found, Clock.now())
   list.drop_old_blanks(found, Clock.now())
-  list
+  if change is some(wanted) { list.apply(wanted, Clock.now()) }
+  save(list)
+  @unstored_notes.clear()
 }
 
 // Only the entries that have changed are written, so other tabs' are left alone.
@@ -83,18 +86,13 @@ fn save(changed: CurrentList) {
   }
 }
 
-pub fn forget(room: Str) {
-  var changed = up_to_date()
-  changed.forget(room, Clock.now())
-  save(changed)
-  file_notes()
-}
+fn stored_notes() -> Map<Text, Note> {
+  var found = Map<Text, Note>()
+  for stored_key in Storage.keys(:local) {
+    key = stored_key.strip_prefix(note_prefix) else continue
+    text = Storage.get(:local, stored_key) else continue
+    found[key] = json.try_decode<Note>(text) else continue
+  }
 
-pub fn reword(from: Str, to: Str) {
-  proved require from != to
-
-  var changed = up_to_date()
-  changed.reword(from, to, Clock.now())
-  save(changed)
-  file_notes()
+  found
 }

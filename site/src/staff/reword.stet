@@ -1,6 +1,6 @@
 // The dialog in which a listed room's title and pleas are changed.
 import widgets/dialog
-import ../progress { Refusal }
+import ../room_list/room_list { Refusal }
 import ../room { Room }
 import ../wording { capitals }
 import ./fields { PleaField, TitleField }
@@ -19,7 +19,7 @@ pub view RewordDialog(room: Room, on.save: Room, on.close) {
       return Window.focus_match("dialog [aria-invalid=true]", 0)
     }
 
-    progress.reword(room, reworded) catch reason {
+    room_list.reword(room, reworded) catch reason {
       @refusal = reason
       return Window.scroll_into_view("reword-refusal")
     }

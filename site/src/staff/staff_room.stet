@@ -1,7 +1,7 @@
 // The Staff Room, where anyone can set a room of their own words.
 import icons { Icon }
 import ../cards/send { copy_link, link_to }
-import ../progress
+import ../room_list/room_list
 import ../room { Room }
 import ../wording { capitals }
 import ./fields { Field, PleaField, TitleField }
@@ -32,7 +32,7 @@ pub view StaffRoom() {
     @handed_in = @typing
     @outcome = @typing.outcome()
     if @room is some(room) {
-      progress.remember(room)
+      room_list.remember(room)
       Window.focus("ready")
     } else if @outcome == :faulty {
       Window.focus_match("[aria-invalid=true]", 0)
