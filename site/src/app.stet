@@ -10,7 +10,7 @@ import ./ending { Ending }
 import ./masthead { Masthead }
 import ./play/screen { RoomScreen }
 import ./progress
-import ./room { set_prefix, staff_address }
+import ./room { Kind, staff_address }
 import ./room_list/room_list
 import ./school
 import ./staff/staff_room { StaffRoom }
@@ -62,7 +62,7 @@ view Screen(address: Str) {
     <Lost title="Someone has spilled tea on this card">
       "Its link is damaged, so ask your friend to send it again."
     </Lost>
-  } else if address.starts_with(set_prefix) {
+  } else if Kind.at(address) is some(:set(_)) {
     <Lost title="Someone has spilled tea on this room">
       "Its link is damaged, so ask your friend to send it again."
     </Lost>

@@ -33,7 +33,7 @@ const remarks: List<(Text, Text)> = [
 ]
 
 pub fn box(number: Int) -> Room {
-  claim result.box == number and result.orders.size == orders_in_a_box
+  claim result.kind == :box(number) and result.orders.size == orders_in_a_box
 
   var luck = random.new(number)
   answers = pick_answers(edit luck)
@@ -50,7 +50,7 @@ pub fn box(number: Int) -> Room {
   luck.shuffle(edit decoys)
   decoys.truncate(space_left(answers))
 
-  Room.stocked(:lost_property, orders, decoys, box: number) else panic("the answers share nothing")
+  Room.stocked(:box(number), orders, decoys) else panic("the answers share nothing")
 }
 
 // A room with every thing and every order that a box might have.

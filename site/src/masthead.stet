@@ -2,7 +2,7 @@
 import icons { Icon }
 import ./help { HelpDialog }
 import ./progress
-import ./room { Place, Room, box_number, staff_address }
+import ./room { Kind, Place, Room, box_digits, staff_address }
 import ./school
 import ./sound
 
@@ -52,10 +52,10 @@ view RoomLink(room: Room, is_current: Bool) {
   <a
     id={if is_current { "current-room" }}
     href="#{room.id()}"
-    aria-label="{room.place.title}, {@given} of {room.orders.size} orders given"
+    aria-label="{room.title}, {@given} of {room.orders.size} orders given"
     aria-current={if is_current { "page" }}
   >
-    {room.place.title}
+    {room.title}
     <span class="dots">
       for position in 0..room.orders.size { <i class.given={position < @given}></i> }
     </span>
@@ -63,11 +63,11 @@ view RoomLink(room: Room, is_current: Bool) {
 }
 
 view BoxLink(address: Str) {
-  live is_current = box_number(address) is not none
+  live is_current = Kind.at(address) is some(:box(_))
   live box: Text = if @is_current { address } else { progress.next_box() }
 
   <a id={if @is_current { "current-room" }} href="#{@box}" aria-current={if @is_current { "page" }}>
     {Place.lost_property.title}
-    <small>" {@box.replace("-", " ")}"</small>
+    if box_digits(@box) is some(digits) { <small>" box {digits}"</small> }
   </a>
 }

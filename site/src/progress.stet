@@ -1,7 +1,7 @@
 // The cards that have been made, which the browser keeps. save.stet says which of them count.
 import storage
 import ./card { Card }
-import ./room { Room, box_id }
+import ./room { Kind, Room }
 import ./save { Saved }
 import ./school
 import ./visit { Visit }
@@ -28,11 +28,11 @@ pub fn next_stop() -> Text {
 }
 
 // The address of the first unfinished box.
-pub fn next_box() -> Text { box_id(@saved.value.next_box()) }
+pub fn next_box() -> Text { Kind.box(@saved.value.next_box()).id() }
 
 // Once a box has been stocked, drops whatever is saved for it that doesn't belong there.
 pub fn tidy(room: Room) {
-  if room.box is none or not @saved.value.has_strays(room) { return }
+  if room.kind is not :box(_) or not @saved.value.has_strays(room) { return }
   @saved.change(saved => saved.record(room, saved.visit_to(room)))
 }
 

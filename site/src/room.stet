@@ -5,7 +5,7 @@ import ./things { Thing }
 import ./visit { Visit }
 
 const box_prefix = "box-"
-pub const set_prefix = "set-"
+const set_prefix = "set-"
 pub const staff_address = "staff"
 
 pub table Place | title: Str {
@@ -19,16 +19,45 @@ pub table Place | title: Str {
   staff_room    | "Staff Room"
 }
 
+pub type StoryPlace = Place where it != :lost_property and it != :staff_room
+
+// Which room this is. The story has one in each of its places, Lost Property has numbered boxes,
+// and a set room is known by the part of its link that carries it.
+pub type Kind = story(StoryPlace) | box(number: Int) | set(code: Text)
+
+// The kind of room that an address names, though a set room's code may turn out to be damaged.
+pub fn Kind.at(address: Str) -> Kind? {
+  if box_digits(address) is some(digits) { return :box(try u32.of(try digits.parse_digits(10))) }
+  if address.strip_prefix(set_prefix) is some(code) { return :set(code) }
+  :story(try StoryPlace.of(try Place.from_name(address)))
+}
+
+// What follows "box-" in an address. It may have leading zeros, so "box-01" also opens box 1.
+pub fn box_digits(address: Str) -> Str? { address.strip_prefix(box_prefix) }
+
+// What the room is called in links and in saved progress.
+pub fn Kind.id(self) -> Text {
+  match self {
+    :story(place) => place.name
+    :box(number) => "{box_prefix}{number}"
+    :set(code) => "{set_prefix}{code}"
+  }
+}
+
+pub fn Kind.place(self) -> Place {
+  match self {
+    :story(place) => place
+    :box(_) => :lost_property
+    :set(_) => :staff_room
+  }
+}
+
 // What the headmaster would say if he could, before the order is given and afterward.
 pub data Order { answer: Card, plea: Text, thanks: Text }
 
-// What a room has if someone set it. `code` is the part of its link that carries the room.
-pub data Setting { title: Text, code: Text }
-
 pub type Room {
-  pub readonly place: Place,
-  pub readonly box: Int?,  // Lost Property has many rooms, which are numbered boxes.
-  pub readonly setting: Setting?,
+  pub readonly kind: Kind,
+  pub readonly title: Text,
   pub readonly orders: List<Order>,
   pub readonly answer: Visit,
 }
@@ -39,15 +68,9 @@ pub type Room {
 
 // Stocks a room with the things in its orders' answers and some decoys, jumbled so that the shelves
 // give nothing away. Returns none if the answers can't all be given.
-pub fn Room.stocked(
-  place: Place,
-  orders: [Order],
-  decoys: [Thing],
-  box: Int? = none,
-  setting: Setting? = none,
-) -> Room? {
+pub fn Room.stocked(kind: Kind, orders: [Order], decoys: [Thing], title: Str? = none) -> Room? {
   claim if result is some(room) {
-    room.place == place and room.box == box and room.setting == setting and room.orders == orders
+    room.kind == kind and room.title == (title else kind.place().title) and room.orders == orders
   }
 
   needed = orders.flat_map(order => order.answer.rebus.terms.map(term => term.thing))
@@ -60,7 +83,7 @@ pub fn Room.stocked(
     answer.give(order.answer) catch _ { return none }
   }
 
-  Room { place, box, setting, orders, answer }
+  Room { kind, title: title else kind.place().title, orders, answer }
 }
 
 // The room as it's found, with no orders given.
@@ -71,26 +94,9 @@ pub fn Room.enter(self) -> Visit {
   Visit(@answer.stock, @answer.words)
 }
 
-// What the room is called in addresses and in saved progress.
-pub fn Room.id(self) -> Text {
-  if @box is some(number) { return box_id(number) }
-  if @setting is some(setting) { "{set_prefix}{setting.code}" } else { @place.name }
-}
-
-pub fn Room.title(self) -> Text { @setting?.title else @place.title }
+pub fn Room.id(self) -> Text { @kind.id() }
 
 // Two rooms never share a save.
 pub proof fn ids_differ(first: Room, second: Room) {
-  claim if first.id() == second.id() {
-    first.box == second.box
-      and (first.box is not none or first.setting?.code == second.setting?.code)
-      and (first.box is not none or first.setting is not none or first.place == second.place)
-  }
-}
-
-pub fn box_id(number: Int) -> Text { "{box_prefix}{number}" }
-
-pub fn box_number(address: Str) -> u32? {
-  digits = try address.strip_prefix(box_prefix)
-  u32.of(try digits.parse_digits(10))
+  claim if first.id() == second.id() { first.kind == second.kind }
 }

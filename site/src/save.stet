@@ -3,9 +3,8 @@
 import json { Json }
 import ./card { Card }
 import ./lost_property { orders_in_a_box }
-import ./room { Room, box_id, box_number }
+import ./room { Kind, Room }
 import ./school
-import ./staff/link
 import ./things { Thing }
 import ./visit { Visit }
 
@@ -43,7 +42,7 @@ pub fn Saved.visit_to(self, room: Room) -> Visit {
 fn Saved.cards_in_box(self, number: Int) -> List<Card> {
   claim result.size <= orders_in_a_box and is_fair(result)
 
-  visit = @replayed(box_id(number), lost_property.any_box())
+  visit = @replayed(Kind.box(number).id(), lost_property.any_box())
   visit.cards[..min(visit.cards.size, orders_in_a_box)]
 }
 
@@ -56,9 +55,12 @@ spec fn is_fair(cards: [Card]) -> Bool {
 fn Saved.cards_in(self, id: Str) -> List<Card> {
   claim is_fair(result)
 
-  if box_number(id) is some(number) and box_id(number) == id { return @cards_in_box(number) }
-  if link.room_at(id) is some(room) { return @visit_to(room).cards }
-  room = school.story_room(id) else return []
+  if Kind.at(id) is some(:box(number)) {
+    // A save that's edited by hand may have "box-01", which mustn't count box 1's cards again.
+    return if id == Kind.box(number).id() { @cards_in_box(number) } else { [] }
+  }
+
+  room = school.room_at(id) else return []
   @visit_to(room).cards
 }
 

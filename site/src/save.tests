@@ -1,5 +1,6 @@
 import ./room { Order }
 import ./solver
+import ./staff/link
 import ./testing/samples { cards_of, dear }
 
 type Wing = kitchen | tower | box | set_one | set_two
@@ -13,7 +14,7 @@ fn first_box() -> Room {
   sums = "snail+pot-nail=stop ship+ant-hat=spin tie+car+pen-pan=recite ladder+cap+net-candle=depart"
   answers = cards_of(sums)
   orders = answers.map(answer => Order { answer, plea: "", thanks: "" })
-  Room.stocked(:lost_property, orders, [], box: 1) else panic("the answers share nothing")
+  Room.stocked(:box(1), orders, []) else panic("the answers share nothing")
 }
 
 fn set_room(title: Str) -> Room {
@@ -30,7 +31,7 @@ test "a save that's written and read after every step agrees with play that's ne
     edit visit = visits[Int(step.wing)]
     word = copy visit.words[Int(step.order) % visit.words.size]
     room = rooms[Int(step.wing)]
-    is_forgotten = room.setting is not none and step.way % 4 == 3
+    is_forgotten = room.kind is :set(_) and step.way % 4 == 3
     if is_forgotten {
       visit = room.enter()
     } else if visit.card_for(word) is some(card) {

@@ -1,25 +1,26 @@
 // The story, room by room. It's worked out as the page is built, so a wrong answer stops the build.
 import ./card { Card }
 import ./lost_property
-import ./room { Order, Place, Room, box_number }
+import ./room { Kind, Order, Room, StoryPlace }
 import ./staff/link
 import ./things { Thing }
 
 pub const rooms: List<Room> = [study(), kitchen(), nature_room(), dormitory(), hall(), tower()]
 
 pub fn room_at(address: Str) -> Room? {
-  if box_number(address) is some(number) { return lost_property.box(number) }
-  if story_room(address) is some(room) { room } else { link.room_at(address) }
+  match try Kind.at(address) {
+    :story(place) => rooms.first_where(room => room.kind == :story(place))
+    :box(number) => lost_property.box(number)
+    :set(_) => link.room_at(address)
+  }
 }
-
-pub fn story_room(id: Str) -> Room? { rooms.first_where(room => room.id() == id) }
 
 fn order(answer: Str, plea: Str, thanks: Str) -> Order {
   Order { answer: Card.read(answer) else panic("this answer's sum is wrong"), plea, thanks }
 }
 
-fn stocked(place: Place, orders: [Order], decoys: [Thing] = []) -> Room {
-  Room.stocked(place, orders, decoys) else panic("two of this room's answers share a thing")
+fn stocked(place: StoryPlace, orders: [Order], decoys: [Thing] = []) -> Room {
+  Room.stocked(:story(place), orders, decoys) else panic("two of this room's answers share a thing")
 }
 
 fn study() -> Room {

@@ -68,7 +68,7 @@ fn advice(game: game) -> Text {
     return "He rattles at {terms.size} of {objects}: {terms.join(" ")}"
   }
 
-  if game.place == :study and game.word == "open" {
+  if game.kind == :story(:study) and game.word == "open" {
     return "To spell OPEN, add the BOAT, subtract the BAT, and add the PEN."
   }
 
@@ -147,7 +147,7 @@ view Given(game: game, card: Card) {
     <button on.click={@is_sending = true}><Icon name={icons.mail}/>"Send to a friend"</button>
     if game.visit.is_finished() {
       <a class="button primary" href="#{game.next_stop}">
-        if game.place == :staff_room { "Set a reply" } else { "Onward" }
+        if game.kind is :set(_) { "Set a reply" } else { "Onward" }
         <Icon name={icons.arrow_right}/>
       </a>
     } else {

@@ -32,16 +32,16 @@ pub helper game(room: Room) {
   // What Matron is carrying, while she's in the room.
   pub var tray: List<Thing>? = none
 
-  pub live place = room.place
-  pub live title = room.setting?.title
+  pub live kind = room.kind
+  pub live title = room.title
   pub live visit = progress.visit_to(room)
   pub live order = room.orders[@visit.words.find(@word) else panic("it's one of the orders")]
 
   // Where to go once this room is finished.
-  pub live next_stop: Text = match room.place {
-    :staff_room => staff_address
-    :lost_property => progress.next_box()
-    else => progress.next_stop()
+  pub live next_stop: Text = match room.kind {
+    :story(_) => progress.next_stop()
+    :box(_) => progress.next_box()
+    :set(_) => staff_address
   }
 
   // The card for the chosen order, once that's been given.

@@ -23,12 +23,12 @@ pub view Headmaster(game: game) {
   }
 
   <section class="headmaster" aria-label="The headmaster">
-    if game.title is some(title) { <h2 class="as-typed" dir="auto">{title}</h2> }
+    if game.kind is :set(_) { <h2 class="as-typed" dir="auto">{game.title}</h2> }
     <div aria-live="polite">
       <p class="thought" key={@thought}><span class="as-typed" dir="auto">{@thought}</span></p>
     </div>
     <svg viewBox="0 0 480 340" role="img" aria-label="A {@mood.name} teapot in a mortarboard">
-      <Paths drawing={scenery(game.place)}/>
+      <Paths drawing={scenery(game.kind.place())}/>
       <g transform="translate(152 50)"><Teapot mood={@mood} rattles={game.rattles}/></g>
     </svg>
   </section>

@@ -10,7 +10,7 @@ pub view RoomScreen(room: Room) {
   live play = game(room)
 
   <main class="room">
-    <div class="stage" data-place={room.place.name}>
+    <div class="stage" data-place={room.kind.place().name}>
       <Headmaster game={@play}/>
       <Shelves game={@play}/>
       if @play.tray is some(tray) { <Matron key={tray} tray={tray}/> }

@@ -30,12 +30,12 @@ view Row(room: Room, on.reword) {
 
   <li>
     <div>
-      <a class="as-typed" dir="auto" href="#{room.id()}">{room.title()}</a>
+      <a class="as-typed" dir="auto" href="#{room.id()}">{room.title}</a>
       <small>{@tally}</small>
       for plea in typed_pleas(room) { <p class="as-typed">{plea}</p> }
     </div>
-    <button aria-label="Reword {room.title()}" on.click={on.reword()}>"Reword"</button>
-    <button aria-label="Forget {room.title()}" on.click={ask_to_forget(room)}>"Forget"</button>
+    <button aria-label="Reword {room.title}" on.click={on.reword()}>"Reword"</button>
+    <button aria-label="Forget {room.title}" on.click={ask_to_forget(room)}>"Forget"</button>
   </li>
 }
 
@@ -61,7 +61,7 @@ action ask_to_forget(room: Room) {
 
   lines = [orders_given(progress.visit_to(room))] + typed_pleas(room)
   is_sure = await dialog.confirm(
-    "Forget “{room.title()}”?",
+    "Forget “{room.title}”?",
     detail: "{lines.join("\n")}\n\nIts cards will go too, and its link will start afresh.",
     accept: "Forget it",
     decline: "Keep it",

@@ -12,7 +12,7 @@ live ids = Set.of(store.ids + progress.played)
 pub live rooms = @ids.keys().filter_map(link.room_at)
 
 pub fn remember(room: Room) {
-  if room.setting is not none { store.add(room.id()) }
+  if room.kind is :set(_) { store.add(room.id()) }
 }
 
 pub fn forget(room: Room) {

@@ -3,7 +3,7 @@ import codec
 import json { Json }
 import random
 import ../card { Card }
-import ../room { Order, Room, Setting, set_prefix }
+import ../room { Kind, Order, Room }
 import ../things { Thing }
 import ./limits { fits, is_word, longest_plea, longest_title, most_orders, shelf_space }
 import ./stocking { gives_away, longest_sum, things_in, total_size }
@@ -44,7 +44,7 @@ pub fn address_of(title: Str, pleas: [Text], answers: [Card]) -> Text {
 }
 
 // The room is encoded so that its answers can't be read off the link at a glance.
-fn encoded(written: Written) -> Text { "{set_prefix}{codec.base64_url(json.encode(written))}" }
+fn encoded(written: Written) -> Text { Kind.set(codec.base64_url(json.encode(written))).id() }
 
 fn decoded(code: Str) -> Written? {
   bytes = try codec.from_base64_exact(code, codec.base64_url_safe)
@@ -58,7 +58,7 @@ pub fn room_at(address: Str) -> Room? {
   // Whoever made the link, its room can be finished, and keeps the limits.
   claim if result is some(room) { room.answer.can_finish_with([]) and is_within_limits(room) }
 
-  code = try address.strip_prefix(set_prefix)
+  some(:set(code)) = Kind.at(address) else return none
   written = try decoded(code)
   if written.orders.size > most_orders { return none }
 
@@ -73,13 +73,13 @@ pub fn room_at(address: Str) -> Room? {
   for name in written.decoys { decoys.push(try Thing.from_name(name)) }
 
   title: Text = if written.title.is_empty() { usual_title } else { written.title }
-  room = try Room.stocked(:staff_room, orders, decoys, setting: Setting { title, code })
+  room = try Room.stocked(:set(code), orders, decoys, title: title)
   if keeps_limits(room) { room } else { none }
 }
 
 fn written_for(room: Room) -> Written {
-  setting = room.setting else panic("only a set room has a link")
-  decoded(setting.code) else panic("the room was read from this code")
+  :set(code) = room.kind else panic("only a set room has a link")
+  decoded(code) else panic("the room was read from this code")
 }
 
 pub fn wording_of(room: Room) -> Wording {
@@ -106,7 +106,7 @@ spec fn is_within_limits(room: Room) -> Bool {
   visit = room.answer
   needed = total_size(visit.cards)
   1 <= room.orders.size <= 4
-    and fits(room.title(), 30)
+    and fits(room.title, 30)
     and (every order in room.orders { fits(order.plea, 80) })
     and (every card in visit.cards { 3 <= card.word.size <= 8 and card.rebus.terms.size <= 5 })
     and visit.stock.size == max(10, (needed + 4) / 5 * 5)
@@ -118,7 +118,7 @@ spec fn is_within_limits(room: Room) -> Bool {
 fn keeps_limits(room: Room) -> Bool {
   visit = room.answer
   not room.orders.is_empty()
-    and fits(room.title(), longest_title)
+    and fits(room.title, longest_title)
     and room.orders.all(order => fits(order.plea, longest_plea))
     and visit.cards.all(card => is_word(card.word) and card.rebus.terms.size <= longest_sum)
     and visit.stock.size == shelf_space(things_in(visit.cards))

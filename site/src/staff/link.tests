@@ -32,7 +32,7 @@ test "any title and plea that fit come back just as they were" (title: Text, ple
 
   room = room_at(address) else return
   expect room.id() == address
-  expect room.title() == title or title.is_empty()
+  expect room.title == title or title.is_empty()
   expect room.orders[0].plea == plea or plea.is_empty()
 }
 

@@ -111,7 +111,7 @@ view Ready(room: Room) {
   var link = link_to(room.id())
 
   <section id="ready" class="stack" aria-label="Your room" tabindex="-1">
-    <h3 class="as-typed" dir="auto">{room.title()}</h3>
+    <h3 class="as-typed" dir="auto">{room.title}</h3>
     <p>
       "It has {room.answer.stock.size} objects. These are your sums, and any others that are right count too."
     </p>

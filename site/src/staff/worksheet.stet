@@ -6,7 +6,7 @@ import ../wording { capitals }
 pub view Worksheet(room: Room) {
   <div class="worksheet">
     <article class="questions">
-      <h2 class="as-typed" dir="auto">{room.title()}</h2>
+      <h2 class="as-typed" dir="auto">{room.title}</h2>
       <p>
         "Add and subtract the objects' names to leave just the letters of each order, in any arrangement. Use no object twice."
       </p>
@@ -25,7 +25,7 @@ pub view Worksheet(room: Room) {
       </ol>
     </article>
     <article class="answers">
-      <h2 class="as-typed" dir="auto">{room.title()}</h2>
+      <h2 class="as-typed" dir="auto">{room.title}</h2>
       <p>"Here are the answers. Any other right sums count too."</p>
       <ol>
         for card in room.answer.cards key card.word { <li><b>{wording.sum(card)}</b></li> }
