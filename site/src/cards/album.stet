@@ -2,7 +2,7 @@
 import icons { Icon }
 import ../card { Card }
 import ../progress
-import ../wording { capitals }
+import ../phrases { capitals }
 import ./face { CardFace }
 import ./send { SendDialog }
 

@@ -4,7 +4,7 @@ import ../art/people
 import ../art/teapot { Teapot }
 import ../card { Card }
 import ../progress
-import ../wording { capitals }
+import ../phrases { capitals }
 import ./face { CardFace }
 import ./puzzle { Verdict }
 

@@ -1,7 +1,7 @@
 // The front of a picture card, which has the pictures and signs but not the answer.
 import ../art/draw { Picture }
 import ../card { Card }
-import ../wording { capitals, symbol }
+import ../phrases { capitals, symbol }
 
 pub view CardFace(card: Card, shows_names: Bool = false) {
   <div class="face">

@@ -4,7 +4,7 @@ import ../art/pictures { picture_of }
 import ../art/shapes { Shape }
 import ../card { Card }
 import ../rebus { Term }
-import ../wording { symbol }
+import ../phrases { symbol }
 
 const margin = 40
 const caption_width = 552

@@ -6,7 +6,7 @@ import ../card { Card }
 import ../cards/face { CardFace }
 import ../cards/send { SendDialog }
 import ../letters
-import ../wording { capitals, symbol }
+import ../phrases { capitals, symbol }
 import ./game { game }
 import ./marks
 

@@ -7,7 +7,7 @@ import ../solver
 import ../sound { Sound }
 import ../things { Thing }
 import ../visit { Visit }
-import ../wording
+import ../phrases
 
 // This matches the animation in matron.css.
 const time_to_cross_room = 3.6s
@@ -99,14 +99,14 @@ pub helper game(room: Room) {
     if @card is not none { move_on() }
     if @line.terms.has(term) { return take_out(term.thing) }
 
-    @line.put_last(term) catch refusal { return refuse(wording.explain(refusal)) }
+    @line.put_last(term) catch refusal { return refuse(phrases.explain(refusal)) }
     rattle(:rattle)
   }
 
   pub fn take_out(thing: Thing) {
     @objection = none
     @line.remove(thing) catch refusal {
-      refuse("The {wording.capitals(thing.name)} has to stay. {wording.explain(refusal)}")
+      refuse("The {phrases.capitals(thing.name)} has to stay. {phrases.explain(refusal)}")
     }
   }
 
@@ -118,7 +118,7 @@ pub helper game(room: Room) {
   // Gives whichever of the waiting orders the line spells, even if it isn't the chosen one.
   pub fn give_order() {
     solved =
-      @visit.card_from(@line, @word) else return refuse(wording.difference(@line.remainder, @word))
+      @visit.card_from(@line, @word) else return refuse(phrases.difference(@line.remainder, @word))
 
     wipe()
     progress.give(room, solved) catch _ {

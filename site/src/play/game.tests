@@ -76,7 +76,7 @@ fn check_press(tab: BrowserTab, term: Term, edit expected: Rebus) {
   {
     if expected.terms.has(term) { expected.remove(term.thing) } else { expected.put_last(term) }
   } catch refusal {
-    reason = wording.explain(refusal)
+    reason = phrases.explain(refusal)
   }
 
   tab.click("{if term.sign == :plus { "Add" } else { "Subtract" }} {term.thing.name}")

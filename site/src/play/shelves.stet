@@ -2,7 +2,7 @@
 import ../art/draw { Picture }
 import ../rebus { Term }
 import ../things { Thing }
-import ../wording { capitals, symbol }
+import ../phrases { capitals, symbol }
 import ./game { game }
 
 const things_on_a_shelf = 5

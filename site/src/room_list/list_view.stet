@@ -4,7 +4,7 @@ import ./room_list
 import ../progress
 import ../room { Room }
 import ../visit { Visit }
-import ../wording { capitals }
+import ../phrases { capitals }
 import ../staff/link
 
 pub view ListView(on.reword: Room) {

@@ -2,7 +2,7 @@
 import widgets/dialog
 import ../room_list/room_list { Refusal }
 import ../room { Room }
-import ../wording { capitals }
+import ../phrases { capitals }
 import ./fields { PleaField, TitleField }
 import ./link
 import ./typing

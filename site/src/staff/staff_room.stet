@@ -3,7 +3,7 @@ import icons { Icon }
 import ../cards/send { copy_link, link_to }
 import ../room_list/room_list
 import ../room { Room }
-import ../wording { capitals }
+import ../phrases { capitals }
 import ./fields { Field, PleaField, TitleField }
 import ./limits { longest_word, shortest_word }
 import ./link
@@ -100,7 +100,7 @@ fn refusal(outcome: Outcome?, typing: Typing) -> Text {
     some(:faulty) if typing.has_faults() => "Please mend what's marked in red."
     some(:no_orders) => "Type at least one order."
     some(:impossible(words)) =>
-      "The school's objects can't spell {wording.joined(words.map(word => capitals(word)), "or")}."
+      "The school's objects can't spell {phrases.joined(words.map(word => capitals(word)), "or")}."
     some(:crowded_out(word)) =>
       "There aren't enough objects to spell {capitals(word)} as well as the words above it."
     else => ""
@@ -116,7 +116,7 @@ view Ready(room: Room) {
       "It has {room.answer.stock.size} objects. These are your sums, and any others that are right count too."
     </p>
     <ul class="sums">
-      for card in room.answer.cards key card.word { <li>{wording.sum(card)}</li> }
+      for card in room.answer.cards key card.word { <li>{phrases.sum(card)}</li> }
     </ul>
     <label>"Link"<input readonly value={@link}/></label>
     <div class="row">

@@ -1,7 +1,7 @@
 // A set room on paper, with its answers on a sheet of their own. It isn't shown on the screen.
 import ../art/draw { Picture }
 import ../room { Room }
-import ../wording { capitals }
+import ../phrases { capitals }
 
 pub view Worksheet(room: Room) {
   <div class="worksheet">
@@ -28,7 +28,7 @@ pub view Worksheet(room: Room) {
       <h2 class="as-typed" dir="auto">{room.title}</h2>
       <p>"Here are the answers. Any other right sums count too."</p>
       <ol>
-        for card in room.answer.cards key card.word { <li><b>{wording.sum(card)}</b></li> }
+        for card in room.answer.cards key card.word { <li><b>{phrases.sum(card)}</b></li> }
       </ol>
     </article>
   </div>
