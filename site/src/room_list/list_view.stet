@@ -2,12 +2,11 @@
 import widgets/dialog
 import ./room_list
 import ../progress
-import ../room { Room }
 import ../visit { Visit }
 import ../phrases { capitals }
-import ../staff/link
+import ../staff/link { SetRoom }
 
-pub view ListView(on.reword: Room) {
+pub view ListView(on.reword: SetRoom) {
   <section class="register" aria-label="Your rooms" tabindex="-1">
     <h3>"Your rooms"</h3>
     if room_list.is_loading {
@@ -16,8 +15,8 @@ pub view ListView(on.reword: Room) {
       <p>"Each room that you set, or that a friend sends you, will be listed here."</p>
     } else {
       <ul class="list">
-        for room in room_list.rooms key room.id() {
-          <Row room={room} on.reword={on.reword(room)}/>
+        for listed in room_list.rooms key listed.room.id() {
+          <Row listed={listed} on.reword={on.reword(listed)}/>
         }
       </ul>
     }
@@ -25,17 +24,19 @@ pub view ListView(on.reword: Room) {
   </section>
 }
 
-view Row(room: Room, on.reword) {
-  live tally = orders_given(progress.visit_to(room))
+view Row(listed: SetRoom, on.reword) {
+  live tally = orders_given(progress.visit_to(listed.room))
 
   <li>
     <div>
-      <a class="as-typed" dir="auto" href="#{room.id()}">{room.title}</a>
+      <a class="as-typed" dir="auto" href="#{listed.room.id()}">{listed.room.title}</a>
       <small>{@tally}</small>
-      for plea in typed_pleas(room) { <p class="as-typed">{plea}</p> }
+      for plea in typed_pleas(listed) { <p class="as-typed">{plea}</p> }
     </div>
-    <button aria-label="Reword {room.title}" on.click={on.reword()}>"Reword"</button>
-    <button aria-label="Forget {room.title}" on.click={ask_to_forget(room)}>"Forget"</button>
+    <button aria-label="Reword {listed.room.title}" on.click={on.reword()}>"Reword"</button>
+    <button aria-label="Forget {listed.room.title}" on.click={ask_to_forget(listed)}>
+      "Forget"
+    </button>
   </li>
 }
 
@@ -46,26 +47,26 @@ fn orders_given(visit: Visit) -> Text {
 
 // Each plea that the setter typed, after its order. The marks around it keep its direction to
 // itself, as dir="auto" would, since Forget's question can only be text.
-fn typed_pleas(room: Room) -> List<Text> {
+fn typed_pleas(listed: SetRoom) -> List<Text> {
   var lines = List<Text>()
-  for at, plea in link.wording_of(room).pleas {
+  for at, plea in listed.wording().pleas {
     if plea.is_empty() { continue }
-    lines.push("{capitals(room.answer.words[at])}: \u{2068}{plea}\u{2069}")
+    lines.push("{capitals(listed.room.answer.words[at])}: \u{2068}{plea}\u{2069}")
   }
 
   lines
 }
 
-action ask_to_forget(room: Room) {
+action ask_to_forget(listed: SetRoom) {
   skip if running
 
-  lines = [orders_given(progress.visit_to(room))] + typed_pleas(room)
+  lines = [orders_given(progress.visit_to(listed.room))] + typed_pleas(listed)
   is_sure = await dialog.confirm(
-    "Forget “{room.title}”?",
+    "Forget “{listed.room.title}”?",
     detail: "{lines.join("\n")}\n\nIts cards will go too, and its link will start afresh.",
     accept: "Forget it",
     decline: "Keep it",
     is_destructive: true,
   )
-  if is_sure { room_list.forget(room) }
+  if is_sure { room_list.forget(listed.room) }
 }

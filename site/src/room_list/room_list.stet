@@ -2,14 +2,14 @@
 // page reads and changes it only through here.
 import ../progress
 import ../room { Room }
-import ../staff/link
+import ../staff/link { SetRoom }
 import ./store
 
 pub live is_loading = store.is_loading
 
 // A room that has been played is among these, even if it couldn't be stored in the list.
 live ids = Set.of(store.ids + progress.played)
-pub live rooms = @ids.keys().filter_map(link.room_at)
+pub live rooms = @ids.keys().filter_map(SetRoom.at)
 
 pub fn remember(room: Room) {
   if room.kind is :set(_) { store.add(room.id()) }

@@ -22,6 +22,11 @@ pub fn fits(text: Str, characters: Int) -> Bool {
 
 pub fn is_missing(text: Str) -> Bool { unicode.trim(text).is_empty() }
 
+// A title or a plea is kept just as it's typed, unless it's only spaces.
+pub fn kept(text: Str) -> Text {
+  if is_missing(text) { "" } else { text }
+}
+
 // How many things a room has, if its sums need this many.
 pub fn shelf_space(needed: Int) -> Int {
   if needed <= 10 { 10 } else if needed <= 15 { 15 } else { 20 }

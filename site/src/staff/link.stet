@@ -5,7 +5,7 @@ import random
 import ../card { Card }
 import ../room { Kind, Order, Room }
 import ../things { Thing }
-import ./limits { fits, is_word, longest_plea, longest_title, most_orders, shelf_space }
+import ./limits { fits, is_word, kept, longest_plea, longest_title, most_orders, shelf_space }
 import ./stocking { gives_away, longest_sum, things_in, total_size }
 
 // Links are sent and kept, so a later release has to go on reading these.
@@ -58,6 +58,13 @@ pub fn room_at(address: Str) -> Room? {
   // Whoever made the link, its room can be finished, and keeps the limits.
   claim if result is some(room) { room.answer.can_finish_with([]) and is_within_limits(room) }
 
+  SetRoom.at(address)?.room
+}
+
+// A room together with the link that it was read from, which is what rewording needs.
+pub type SetRoom { pub readonly room: Room, written: Written }
+
+pub fn SetRoom.at(address: Str) -> SetRoom? {
   some(:set(code)) = Kind.at(address) else return none
   written = try decoded(code)
   if written.orders.size > most_orders { return none }
@@ -74,31 +81,29 @@ pub fn room_at(address: Str) -> Room? {
 
   title: Text = if written.title.is_empty() { usual_title } else { written.title }
   room = try Room.stocked(:set(code), orders, decoys, title: title)
-  if keeps_limits(room) { room } else { none }
+  if keeps_limits(room) { SetRoom { room, written } } else { none }
 }
 
-fn written_for(room: Room) -> Written {
-  :set(code) = room.kind else panic("only a set room has a link")
-  decoded(code) else panic("the room was read from this code")
+pub fn SetRoom.wording(self) -> Wording {
+  Wording { title: @written.title, pleas: @written.orders.map(order => order.plea) }
 }
 
-pub fn wording_of(room: Room) -> Wording {
-  written = written_for(room)
-  Wording { title: written.title, pleas: written.orders.map(order => order.plea) }
-}
-
-// The sums and decoys are carried over and not chosen again, since a friend's link may have others
-// than this page would choose. Returns none if the wording is too long.
-pub fn reworded(room: Room, wording: Wording) -> Room? {
+// The room with the wording that's been typed for it, or none if any of that is too long. The sums
+// and decoys are carried over and not chosen again, since a friend's link may have others than this
+// page would choose.
+pub fn SetRoom.reworded(self, typed: Wording) -> Room? {
   // The orders, their sums and the shelves are all as they were.
-  claim if result is some(after) { after.answer == room.answer }
+  claim if result is some(after) { after.answer == @room.answer }
 
-  var written = written_for(room)
-  written.title = wording.title
-  for at in 0..written.orders.size { written.orders[at].plea = wording.pleas[at] }
+  // A link that was made by hand might not be written out the same way again.
+  if typed == @wording() { return @room }
+
+  var written = copy @written
+  written.title = kept(typed.title)
+  for at in 0..written.orders.size { written.orders[at].plea = kept(typed.pleas[at]) }
 
   after = try room_at(encoded(written))
-  if after.answer != room.answer { panic("a room's wording has no bearing on its stock") }
+  if after.answer != @room.answer { panic("a room's wording has no bearing on its stock") }
   after
 }
 

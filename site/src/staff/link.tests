@@ -120,7 +120,7 @@ test "a damaged link gets the spilled-tea page, and saves nothing" with test_tab
   expect has_failed_to_save(tab) == is_full
 }
 
-fn opened(address: Str) -> Room { room_at(address) else panic("it's a good link") }
+fn opened(address: Str) -> SetRoom { SetRoom.at(address) else panic("it's a good link") }
 
 test "a room's wording is empty just where the page supplied it" {
   sums = cards_of("{dear} pie+rat=pirate")
@@ -128,7 +128,7 @@ test "a room's wording is empty just where the page supplied it" {
     Wording { title: "", pleas: ["", "Arr!"] },
     Wording { title: usual_title, pleas: [remarks[0].0, ""] },
   )
-  expect wording_of(opened(address_of(wording.title, wording.pleas, sums))) == wording
+  expect opened(address_of(wording.title, wording.pleas, sums)).wording() == wording
 }
 
 test "a room that was made by hand keeps its own sums and decoys when it's reworded" (
@@ -137,11 +137,12 @@ test "a room that was made by hand keeps its own sums and decoys when it's rewor
 ) {
   sums = "ham+nail+sun-snail=human"
   decoys = "van bag rug bed pig bus"
-  room = opened(forged(sums, decoys, title: "Old", plea: "Old"))
-  result = reworded(room, Wording { title, pleas: [plea] })
-  expect (result is not none) == (fits(title, 30) and fits(plea, 80))
+  listed = opened(forged(sums, decoys, title: "Old", plea: "Old"))
+  result = listed.reworded(Wording { title, pleas: [plea] })
+  (new_title, new_plea) = (kept(title), kept(plea))
+  expect (result is not none) == (fits(new_title, 30) and fits(new_plea, 80))
 
   after = result else return
-  expect after.id() == forged(sums, decoys, title: title, plea: plea)
-  expect after.answer == room.answer
+  expect after.id() == forged(sums, decoys, title: new_title, plea: new_plea)
+  expect after.answer == listed.room.answer
 }

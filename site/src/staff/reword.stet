@@ -4,22 +4,21 @@ import ../room_list/room_list { Refusal }
 import ../room { Room }
 import ../phrases { capitals }
 import ./fields { PleaField, TitleField }
-import ./link
-import ./typing
+import ./link { SetRoom }
 
-pub view RewordDialog(room: Room, on.save: Room, on.close) {
-  var typed = link.wording_of(room)
+pub view RewordDialog(listed: SetRoom, on.save: Room, on.close) {
+  var typed = listed.wording()
   var shows_faults = false
   var refusal: Refusal? = none
 
   fn save() {
     @refusal = none
-    reworded = typing.reworded(room, @typed) else {
+    reworded = listed.reworded(@typed) else {
       @shows_faults = true
       return Window.focus_match("dialog [aria-invalid=true]", 0)
     }
 
-    room_list.reword(room, reworded) catch reason {
+    room_list.reword(listed.room, reworded) catch reason {
       @refusal = reason
       return Window.scroll_into_view("reword-refusal")
     }
@@ -32,7 +31,7 @@ pub view RewordDialog(room: Room, on.save: Room, on.close) {
     <form on.submit={save()}>
       <h2>"Reword the room"</h2>
       <TitleField text={edit @typed.title} shows_faults={@shows_faults}/>
-      for at, word in room.answer.words key at {
+      for at, word in listed.room.answer.words key at {
         <PleaField
           label="Plea for {capitals(word)}"
           text={edit @typed.pleas[at]}

@@ -6,7 +6,7 @@ import ../room { Room }
 import ../phrases { capitals }
 import ./fields { Field, PleaField, TitleField }
 import ./limits { longest_word, shortest_word }
-import ./link
+import ./link { SetRoom }
 import ../room_list/list_view { ListView }
 import ./reword { RewordDialog }
 import ./typing { Fault, Outcome, Typing }
@@ -19,7 +19,7 @@ pub view StaffRoom() {
   var handed_in = Typing {}
   var outcome: Outcome? = none
 
-  var rewording: Room? = none
+  var rewording: SetRoom? = none
 
   // A link is put away as soon as the typing no longer matches it.
   live room: Room? = match @outcome {
@@ -64,7 +64,7 @@ pub view StaffRoom() {
     <ListView on.reword={@rewording = value}/>
   </main>
   if @rewording is some(listed) {
-    <RewordDialog room={listed} on.save={offer(value)} on.close={@rewording = none}/>
+    <RewordDialog listed={listed} on.save={offer(value)} on.close={@rewording = none}/>
   }
 }
 

@@ -1,8 +1,7 @@
 // What a setter types, and the room that comes of it.
 import unicode
-import ../room { Room }
-import ./limits { fits, is_missing, is_word, longest_plea, longest_title, most_orders }
-import ./link { Wording }
+import ./limits { fits, is_missing, is_word, kept, longest_plea, longest_title, most_orders }
+import ./link
 import ./stocking
 
 pub data Row { order: Text = "", plea: Text = "" }
@@ -60,21 +59,4 @@ pub fn Typing.outcome(self) -> Outcome {
     :impossible(named) => :impossible(named)
     :crowded_out(word) => :crowded_out(word)
   }
-}
-
-// A set room with the wording that's typed for it, or none if any of that is too long.
-pub fn reworded(room: Room, typed: Wording) -> Room? {
-  claim if result is some(after) { after.answer == room.answer }
-
-  // A link that was made by hand might not be written out the same way again.
-  if typed == link.wording_of(room) { return room }
-  link.reworded(room, Wording {
-    title: kept(typed.title),
-    pleas: typed.pleas.map(plea => kept(plea)),
-  })
-}
-
-// A title or a plea is kept just as it's typed, unless it's only spaces.
-fn kept(text: Str) -> Text {
-  if is_missing(text) { "" } else { text }
 }

@@ -1,4 +1,5 @@
 import codec
+import ./link { SetRoom, Wording }
 
 fn typed(orders: [Text], plea: Str = "", title: Str = "") -> Typing {
   var typing = Typing { title }
@@ -59,13 +60,13 @@ test "whatever is set opens from its link, with the words that were typed" (pick
   expect link.room_at(address)?.answer.words == chosen
 }
 
-fn room_of(typing: Typing) -> Room? {
+fn room_of(typing: Typing) -> SetRoom? {
   :ready(address) = typing.outcome() else return none
-  link.room_at(address)
+  SetRoom.at(address)
 }
 
 test "rewording gives the link that typing it that way would have, and refuses what that would" {
-  room = room_of(typed(["tea"], plea: "Old", title: "Old")) else panic("it can be stocked")
+  listed = room_of(typed(["tea"], plea: "Old", title: "Old")) else panic("it can be stocked")
   (title, plea) = each(
     ("Old", "Old"),
     ("", "Old"),
@@ -76,8 +77,8 @@ test "rewording gives the link that typing it that way would have, and refuses w
     ("", "a".repeat(81)),
     ("e" + "\u{308}".repeat(1000), ""),
   )
-  expect reworded(room, Wording { title, pleas: [plea] })?.id()
-    == room_of(typed(["tea"], plea: plea, title: title))?.id()
+  expect listed.reworded(Wording { title, pleas: [plea] })?.id()
+    == room_of(typed(["tea"], plea: plea, title: title))?.room.id()
 }
 
 test "a link that was made by hand stays as it is, if its wording does" {
@@ -86,6 +87,6 @@ test "a link that was made by hand stays as it is, if its wording does" {
      "title": " ", "orders": [\{"plea": "", "sum": "pie+rat=pirate"}]}
     """
   address = "set-{codec.base64_url(written)}"
-  room = link.room_at(address) else panic("it's a good link")
-  expect reworded(room, link.wording_of(room))?.id() == address
+  listed = SetRoom.at(address) else panic("it's a good link")
+  expect listed.reworded(listed.wording())?.id() == address
 }
