@@ -9,62 +9,73 @@ import ./limits { longest_word, shortest_word }
 import ./link { SetRoom }
 import ../room_list/list_view { ListView }
 import ./reword { RewordDialog }
-import ./typing { Fault, Outcome, Typing }
+import ./typing { Fault, Refusal, Typing }
 import ./worksheet { Worksheet }
+
+// A room whose sums, link and worksheet are offered, and what the form held at the time.
+data Offer { room: Room, typing: Typing }
 
 pub view StaffRoom() {
   var typing = Typing {}
-
-  // What was last handed in, and what came of it.
-  var handed_in = Typing {}
-  var outcome: Outcome? = none
-
+  var refusal: Refusal? = none
+  var offer: Offer? = none
   var rewording: SetRoom? = none
 
-  // A link is put away as soon as the typing no longer matches it.
-  live room: Room? = match @outcome {
-    some(:ready(address)) if @typing == @handed_in =>
-      link.room_at(address) else panic("a room that's set keeps the limits")
-    else => none
+  // An offer is put away as soon as the typing changes.
+  live on_offer: Room? = if @offer is some(offer) and offer.typing == @typing {
+    offer.room
+  } else {
+    none
   }
 
-  fn hand_in() {
-    @handed_in = @typing
-    @outcome = @typing.outcome()
-    if @room is some(room) {
-      room_list.remember(room)
-      Window.focus("ready")
-    } else if @outcome == :faulty {
+  fn make_offer(room: Room) {
+    @offer = Offer { room, typing: @typing }
+    @refusal = none
+    Window.focus("ready")
+  }
+
+  fn refuse(reason: Refusal) {
+    @offer = none
+    @refusal = reason
+    if reason == :faulty {
       Window.focus_match("[aria-invalid=true]", 0)
     } else {
       Window.scroll_into_view("refusal")
     }
   }
 
-  // A reworded room is offered just as if it had been handed in.
-  fn offer(reworded: Room) {
-    @rewording = none
-    @handed_in = @typing
-    @outcome = :ready(reworded.id())
-    Window.focus("ready")
+  fn hand_in() {
+    match @typing.outcome() {
+      :ready(address) => {
+        room = link.room_at(address) else panic("a room that's set keeps the limits")
+        room_list.remember(room)
+        make_offer(room)
+      }
+      :refused(reason) => refuse(reason)
+    }
   }
 
-  <main class="sheet" class.has-worksheet={@room is not none}>
+  fn finish_rewording(reworded: Room) {
+    @rewording = none
+    make_offer(reworded)
+  }
+
+  <main class="sheet" class.has-worksheet={@on_offer is not none}>
     <h2>"Staff Room"</h2>
     <p>"Set a room of your own words, such as a birthday message or this week's spellings."</p>
     <form aria-label="Set a room" on.submit={hand_in()}>
-      <Fields typing={edit @typing} shows_faults={@outcome == :faulty}/>
+      <Fields typing={edit @typing} shows_faults={@refusal == :faulty}/>
       <button class="primary">"Stock the room"</button>
-      <p id="refusal" class="fault" role="alert">{refusal(@outcome, @typing)}</p>
+      <p id="refusal" class="fault" role="alert">{explain_refusal(@refusal, @typing)}</p>
     </form>
-    if @room is some(room) {
+    if @on_offer is some(room) {
       <Ready key={room.id()} room={room}/>
       <Worksheet room={room}/>
     }
     <ListView on.reword={@rewording = value}/>
   </main>
   if @rewording is some(listed) {
-    <RewordDialog listed={listed} on.save={offer(value)} on.close={@rewording = none}/>
+    <RewordDialog listed={listed} on.save={finish_rewording(value)} on.close={@rewording = none}/>
   }
 }
 
@@ -76,7 +87,7 @@ view Fields(edit typing: Typing, shows_faults: Bool) {
         label="Order {at + 1}"
         hint="{shortest_word} to {longest_word} letters"
         text={edit @typing.rows[at].order}
-        fault={if shows_faults { @typing.fault_in(at).map(explain) } else { none }}
+        fault={if shows_faults { @typing.fault_in(at).map(explain_fault) } else { none }}
       />
       <PleaField
         label="Plea {at + 1}"
@@ -87,7 +98,7 @@ view Fields(edit typing: Typing, shows_faults: Bool) {
   }
 }
 
-fn explain(fault: Fault) -> Text {
+fn explain_fault(fault: Fault) -> Text {
   match fault {
     :plea_alone => "This plea needs an order."
     :not_a_word => "An order is {shortest_word} to {longest_word} letters, from A to Z."
@@ -95,8 +106,8 @@ fn explain(fault: Fault) -> Text {
   }
 }
 
-fn refusal(outcome: Outcome?, typing: Typing) -> Text {
-  match outcome {
+fn explain_refusal(refusal: Refusal?, typing: Typing) -> Text {
+  match refusal {
     some(:faulty) if typing.has_faults() => "Please mend what's marked in red."
     some(:no_orders) => "Type at least one order."
     some(:impossible(words)) =>

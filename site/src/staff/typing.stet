@@ -9,12 +9,8 @@ pub data Typing { title: Text = "", rows: [Row; most_orders] = [Row {}, Row {}, 
 
 pub type Fault = plea_alone | not_a_word | repeated
 
-pub type Outcome =
-  | ready(address: Text)
-  | faulty
-  | no_orders
-  | impossible(words: List<Text>)
-  | crowded_out(word: Text)
+pub type Refusal = faulty | no_orders | impossible(words: List<Text>) | crowded_out(word: Text)
+pub type Outcome = ready(address: Text) | refused(Refusal)
 
 // Only A to Z are lowered, since Unicode would turn some other signs into plain letters.
 fn Row.word(self) -> Text { unicode.trim(@order).lower_ascii() }
@@ -50,13 +46,13 @@ pub fn Typing.outcome(self) -> Outcome {
   claim (result is :ready(_))
     == (not @has_faults() and not words.is_empty() and stocking.can_be_stocked(words))
 
-  if @has_faults() { return :faulty }
+  if @has_faults() { return :refused(:faulty) }
   rows = @rows.filter(row => not row.word().is_empty())
-  if rows.is_empty() { return :no_orders }
+  if rows.is_empty() { return :refused(:no_orders) }
   match stocking.stock(rows.map(Row.word)) {
     :stocked(answers) =>
       :ready(link.address_of(kept(@title), rows.map(row => kept(row.plea)), answers))
-    :impossible(named) => :impossible(named)
-    :crowded_out(word) => :crowded_out(word)
+    :impossible(named) => :refused(:impossible(named))
+    :crowded_out(word) => :refused(:crowded_out(word))
   }
 }

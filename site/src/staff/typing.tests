@@ -14,7 +14,7 @@ fn faults(typing: Typing) -> List<Fault?> { List.filled_by(most_orders, at => ty
 test "an order is 3 to 8 letters from A to Z" {
   // The last begins with the sign for kelvins.
   typing = typed([each("GO", "CHRISTMAS", "ICE CREAM", "ICE TEA", "CAFÉ", "R2D2", "\u{212a}ey")])
-  expect faults(typing) == [:not_a_word, none, none, none] and typing.outcome() == :faulty
+  expect faults(typing) == [:not_a_word, none, none, none] and typing.outcome() == :refused(:faulty)
   expect faults(typed(["Cat", "BIRTHDAY", " \u{a0}birthdax\t", " "])) == [none, none, none, none]
 }
 
@@ -24,13 +24,13 @@ test "a word's repeats are refused, and its anagrams aren't" {
 
 test "a plea needs an order, and a room needs at least one" {
   expect faults(typed(["", "cat"], plea: "Please")) == [:plea_alone, none, none, none]
-  expect typed([" "], plea: " ", title: each("", "Title")).outcome() == :no_orders
+  expect typed([" "], plea: " ", title: each("", "Title")).outcome() == :refused(:no_orders)
 }
 
 test "a title may have 30 characters, and a plea 80" {
   expect typed(["dear"], plea: "🎂".repeat(80), title: "ë".repeat(30)).outcome() is :ready(_)
-  expect typed(["dear"], plea: "a".repeat(81)).outcome() == :faulty
-  expect typed(["dear"], title: "a".repeat(31)).outcome() == :faulty
+  expect typed(["dear"], plea: "a".repeat(81)).outcome() == :refused(:faulty)
+  expect typed(["dear"], title: "a".repeat(31)).outcome() == :refused(:faulty)
 }
 
 test "case, spaces and empty rows make no difference to the link, and a title does" {
