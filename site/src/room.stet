@@ -8,6 +8,10 @@ const box_prefix = "box-"
 const set_prefix = "set-"
 pub const staff_address = "staff"
 
+// This fixes the order of every room's shelves, even in a link that's been sent. Any number would
+// have done, but it mustn't change now.
+const shelf_seed = 3
+
 pub table Place | title: Str {
   study         | "Study"
   kitchen       | "Kitchen"
@@ -75,7 +79,7 @@ pub fn Room.stocked(kind: Kind, orders: [Order], decoys: [Thing], title: Str? = 
 
   needed = orders.flat_map(order => order.answer.rebus.terms.map(term => term.thing))
   var stock = Thing.all.filter(thing => needed.has(thing) or decoys.has(thing))
-  var jumble = random.new(3)
+  var jumble = random.new(shelf_seed)
   jumble.shuffle(edit stock)
 
   var answer = Visit(stock, orders.map(order => order.answer.word))

@@ -40,20 +40,20 @@ pub fn Saved.visit_to(self, room: Room) -> Visit {
 // Stocking a box takes a search, which is too slow to do for every saved box as the page opens. So
 // these cards are held to the rules that all boxes share, and `progress.tidy` does the rest.
 fn Saved.cards_in_box(self, number: Int) -> List<Card> {
-  claim result.size <= orders_in_a_box and is_fair(result)
+  claim result.size <= orders_in_a_box and repeat_nothing(result)
 
   visit = @replayed(Kind.box(number).id(), lost_property.any_box())
   visit.cards[..min(visit.cards.size, orders_in_a_box)]
 }
 
 // Whether no thing is used twice, and no order is given twice.
-spec fn is_fair(cards: [Card]) -> Bool {
+spec fn repeat_nothing(cards: [Card]) -> Bool {
   (every thing: Thing { cards.count(card => card.rebus.uses(thing)) <= 1 })
     and every word: Text { cards.count(card => card.word == word) <= 1 }
 }
 
 fn Saved.cards_in(self, id: Str) -> List<Card> {
-  claim is_fair(result)
+  claim repeat_nothing(result)
 
   if Kind.at(id) is some(:box(number)) {
     // A save that's edited by hand may have "box-01", which mustn't count box 1's cards again.

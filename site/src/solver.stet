@@ -82,9 +82,7 @@ pub fn ways(
 
 // The visit as it would be with all of its orders given, or none if that's no longer possible.
 pub fn finish(visit: Visit) -> Visit? {
-  claim if result is some(done) { done.is_finished() }
-  claim if result is some(done) { done.stock == visit.stock and done.words == visit.words }
-  claim if result is some(done) { visit.cards.all(card => done.cards.has(card)) }
+  claim if result is some(done) { done.finishes(visit, visit.cards) }
   claim (result is not none) == visit.can_finish_with(visit.cards)
 
   prove every done: Visit {

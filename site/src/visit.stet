@@ -49,6 +49,7 @@ pub spec fn Visit.can_finish_with(self, kept: [Card]) -> Bool {
   any done: Visit { done.finishes(self, kept) }
 }
 
+// Whether this is the same room as `visit` with every order given, and has all of these cards.
 pub spec fn Visit.finishes(self, visit: Visit, kept: [Card]) -> Bool {
   @stock == visit.stock
     and @words == visit.words

@@ -34,6 +34,8 @@ pub fn address_of(title: Str, pleas: [Text], answers: [Card]) -> Text {
     not gives_away(thing, words) and not answers.any(card => card.rebus.uses(thing))
   })
 
+  // The words alone choose the decoys, so the same typing always gives the same link, and so does
+  // rewording. Another seed would change that link, and with it the room's save.
   var luck = random.new(words.join("").bytes.sum(letter => Int(letter)))
   luck.shuffle(edit decoys)
   decoys.truncate(shelf_space(things_in(answers)) - things_in(answers))

@@ -109,7 +109,7 @@ fn answers_for(words: [Text], sums: [List<Card>]) -> List<Card>? {
     if are_answers(guide, words) { is_as_good(result, guide) }
   }
 
-  choices = sums.map(cards => cards.filter(card => is_fair(card, words)))
+  choices = sums.map(cards => cards.filter(card => could_be_an_answer(card, words)))
   prove every guide: List<Card> {
     if are_answers(guide, words) { guides(guide, choices) }
   }
@@ -117,7 +117,7 @@ fn answers_for(words: [Text], sums: [List<Card>]) -> List<Card>? {
   share_out(choices)
 }
 
-fn is_fair(card: Card, words: [Text]) -> Bool {
+fn could_be_an_answer(card: Card, words: [Text]) -> Bool {
   card.rebus.terms.size <= longest_sum
     and card.rebus.terms.all(term => not gives_away(term.thing, words))
 }
