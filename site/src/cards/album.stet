@@ -1,8 +1,8 @@
 // All of the player's cards, to send or to print.
 import icons { Icon }
 import ../card { Card }
-import ../progress
 import ../phrases { capitals }
+import ../progress
 import ./face { CardFace }
 import ./send { SendDialog }
 

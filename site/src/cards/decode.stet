@@ -3,8 +3,8 @@ import extra/sortable { Sortable }
 import ../art/people
 import ../art/teapot { Teapot }
 import ../card { Card }
-import ../progress
 import ../phrases { capitals }
+import ../progress
 import ./face { CardFace }
 import ./puzzle { Verdict }
 

@@ -1,6 +1,6 @@
 import test_tabs { BrowserTab, css, open_tab }
-import ../things { Thing }
 import ../testing/steps { orders, status }
+import ../things { Thing }
 
 with test_tabs
 

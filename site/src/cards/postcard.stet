@@ -3,8 +3,8 @@ import markup
 import ../art/pictures { picture_of }
 import ../art/shapes { Shape }
 import ../card { Card }
-import ../rebus { Term }
 import ../phrases { symbol }
+import ../rebus { Term }
 
 const margin = 40
 const caption_width = 552

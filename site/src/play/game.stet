@@ -1,4 +1,5 @@
 // What the player is doing in one room: the order that they're working on, and their line.
+import ../phrases
 import ../progress
 import ../rebus { Rebus, Term }
 import ../room { Room, staff_address }
@@ -7,7 +8,6 @@ import ../solver
 import ../sound { Sound }
 import ../things { Thing }
 import ../visit { Visit }
-import ../phrases
 
 // This matches the animation in matron.css.
 const time_to_cross_room = 3.6s

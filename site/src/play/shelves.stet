@@ -1,8 +1,8 @@
 // The room's things, each with a plus and a minus. One that's been carried away leaves a gap.
 import ../art/draw { Picture }
+import ../phrases { capitals, symbol }
 import ../rebus { Term }
 import ../things { Thing }
-import ../phrases { capitals, symbol }
 import ./game { game }
 
 const things_on_a_shelf = 5

@@ -1,10 +1,10 @@
 // The list of rooms as the Staff Room shows it.
 import widgets/dialog
-import ./room_list
-import ../progress
-import ../visit { Visit }
 import ../phrases { capitals }
+import ../progress
 import ../staff/link { SetRoom }
+import ../visit { Visit }
+import ./room_list
 
 pub view ListView(on.reword: SetRoom) {
   <section class="register" aria-label="Your rooms" tabindex="-1">

@@ -1,8 +1,8 @@
 // The dialog in which a listed room's title and pleas are changed.
 import widgets/dialog
-import ../room_list/room_list { Refusal }
-import ../room { Room }
 import ../phrases { capitals }
+import ../room { Room }
+import ../room_list/room_list { Refusal }
 import ./fields { PleaField, TitleField }
 import ./link { SetRoom }
 

@@ -1,13 +1,13 @@
 // The Staff Room, where anyone can set a room of their own words.
 import icons { Icon }
 import ../cards/send { copy_link, link_to }
-import ../room_list/room_list
-import ../room { Room }
 import ../phrases { capitals }
+import ../room { Room }
+import ../room_list/list_view { ListView }
+import ../room_list/room_list
 import ./fields { Field, PleaField, TitleField }
 import ./limits { longest_word, shortest_word }
 import ./link { SetRoom }
-import ../room_list/list_view { ListView }
 import ./reword { RewordDialog }
 import ./typing { Fault, Refusal, Typing }
 import ./worksheet { Worksheet }

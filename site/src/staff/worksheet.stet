@@ -1,7 +1,7 @@
 // A set room on paper, with its answers on a sheet of their own. It isn't shown on the screen.
 import ../art/draw { Picture }
-import ../room { Room }
 import ../phrases { capitals }
+import ../room { Room }
 
 pub view Worksheet(room: Room) {
   <div class="worksheet">
