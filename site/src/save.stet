@@ -92,6 +92,9 @@ pub fn Saved.withdraw(edit self, room: Room, card: Card) {
   // A room that has a save is listed, so this mustn't make one for a room that's been forgotten.
   claim every id: Text { @cards.has(id) == (old @cards).has(id) }
 
+  // Taking an order back in one room never costs another its cards.
+  claim every id: Text { id == room.id() or @cards.get(id) == (old @cards).get(id) }
+
   if not @cards.has(room.id()) { return }
   var visit = @visit_to(room)
   visit.withdraw(card)
