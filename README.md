@@ -1,136 +1,134 @@
 # The Headmaster's Teapot Rebus
 
-The headmaster has become a teapot, and can only give orders by rattling his lid at things. Line up the objects on the shelves with + and −, so that BOAT − BAT + PEN leaves the letters of OPEN, and then press **Rattle the lid**. Matron carries off whatever you've used.
+This is a word game for the browser. The headmaster has become a teapot, and can only give orders by rattling his lid at things. You spell each order by adding and subtracting the names of the objects in the room, and it becomes a picture card for a friend to decode. You can also set a room of your own words, such as a birthday message or the week's spellings.
 
-- The story has 22 orders in six rooms. Lost Property has as many more as you like, in numbered boxes that are the same for everyone.
-- In the **Staff Room**, you can set a room of your own words, reword it, and send it or print it.
-- **Hint** points out one object at a time. If a right sum uses up something that another order needs, the page says so, and you can take it back.
-- In any window of at least 360 by 500, the orders, the line, the message and the buttons stay in sight while you use the shelves, and each shelf can be scrolled clear of them. A line that's too long for the space scrolls within the blackboard. That size is the part of the window which the page gets.
-- Each solved rebus becomes a picture card. Send its link for a friend to decode, save it as an SVG picture, or print them all. Taking an order back removes its card, but links that you've sent still work.
-- Cards are kept in the browser, where they outlast a crash, and there's no server. A link holds its card's or its room's answers, encoded but not secret.
+## Start the game
 
-It's written in Stet, whose pages are experimental, and it has been tried only in Chromium. The commands need Node 22.15 or later, and some tests need Chromium.
+You need Stet, and Node 22.15 or later. Run this in the project's folder, and open the address that it prints.
 
-    stet run --watch    # serves the page, and prints its address
-    stet prove
-    stet test           # with --scripts, it also runs test/, in a real browser
-    stet release        # writes the site to site/dist, which works in any folder
+    stet run --watch
 
-## Rules that the owner has settled
+The game has no server of its own, so `stet release` writes a site to site/dist that works in any folder of any host. Stet's pages are experimental, and this one has been tried only in Chromium.
 
-- A card lasts only as long as its order. Taking the order back deletes the card at once, and that's the only way out of a dead end.
-- An unfinished line isn't saved. It goes on a reload or on leaving the room, and another tab's order can wipe it.
-- Saved cards are set aside without a word. A save that can't be read is passed over, though the browser keeps a copy, and opening a box deletes any cards saved for it that don't fit its stock.
-- A box may allow a sum of one object. About one in forty does, such as box 33, which asks for ACT and has a CAT.
-- A tab that missed a dead end isn't refused its next order, so there may be two cards to take back.
-- A room that's reworded to match another becomes one with it, without a warning, and is refused if both have cards.
-- Going Back to a reworded room's old link opens it afresh, like any old link.
-- If storage is all but full, a rewording may be half saved. The page says that it couldn't save, and no card is lost.
-- Just after a crash, the front page may open at a finished room.
+### Play the first order
 
-## Setting a room
+1. The game opens in the Study, and asks for OPEN.
+2. Press **+** under BOAT, **−** under BAT, and **+** under PEN. That leaves the letters of OPEN.
+3. Press **Rattle the lid**. Matron carries off the three objects, and you have your first card.
 
-In the Staff Room, anyone can set a room of their own words and send it.
+### Set a room and send it
 
-- **Typing.** A room has one to four orders, each with an optional plea of up to 80 characters, and an optional title of up to 30. An order is 3 to 8 letters from A to Z, in either case, once it's trimmed. Empty rows are skipped. Anything else, or a repeated word, is refused beside its row. Anagrams are allowed. A character is what a reader would count as one, such as an accented letter or a family emoji, though piled-up accents may not take a text past 64 bytes for each character that it's allowed. A title or a plea that's only spaces counts as missing.
-- **Stocking.** Each order gets a sum of at most five objects, and none is shared. Together the sums have as few objects as can be. Decoys make them up to 10, 15 or 20, whichever is the first that's enough. No object is stocked that alone spells one of the orders. There are 28 objects that only set rooms have. The same typing always gives the same link.
-- **Refusing.** If there are no such sums, the page names every word that can't be stocked even alone, or else the first that can't be stocked with those above it. It answers within three seconds.
-- **Sending.** The setter sees the sums, and can copy the link, play the room, or print a worksheet, which has its answers on a separate sheet. These are put away as soon as the typing changes. The link carries the whole room. One that can't be read, or whose room breaks these limits, gets the spilled-tea page and saves nothing.
-- **Playing.** Every rule of the other rooms applies, and any right sum counts. The title and pleas show as plain text, just as typed, and the page supplies any that are missing. Finishing leads to the Staff Room.
-- **Keeping.** Each set room has its own progress, and its cards join the album. The Staff Room lists each room that was set or opened in this browser, once, oldest first. Rooms that are opened together may be in any order among themselves. A row shows the title, the orders, how many are given, and each plea that was typed, whole and with its order. Forget's question shows the same, and forgetting a room removes it and its cards. A room is known by its link, so setting the same words with a different title or plea makes another room. If one is forgotten while another tab has it open, it starts afresh there, and is listed again once an order is given.
-- **Phones.** At 360 by 640, a room opens with two whole shelves in sight, and each shelf can be scrolled clear of the blackboard. To leave space, a title scrolls after two lines, and a plea after five. A finished room shows its last card, which may cover the second shelf if it has too many objects for one row.
+1. Press **Staff Room**. Type `Mum` as the title and `DEAR` as order 1.
+2. Press **Stock the room**. The page shows the answer, LADDER + CANE − CANDLE = DEAR.
+3. Press **Copy link**, and open the link in another browser, as a friend would. It shows a room called "Mum", which asks for DEAR. To reach a friend's computer, the link has to come from a site that you've published.
 
-### Rewording
+## What's proved, and what's only tested
 
-Each room in the list has **Reword**, even one that a friend sent.
+    stet prove            # proves the claims
+    stet test --scripts   # runs the tests, some of which need Chromium
 
-- **Typing.** The title and each order's plea can be edited, within the limits above, and the orders can't. One that the page supplied shows as empty. Text that's too long is refused beside its field, and the typing is kept. **Cancel** or Escape leaves the room as it was.
-- **Saving.** The room keeps its orders, its shelves, its cards and its place in the list. Its sums, link and worksheet are then offered in place of any other room's, until the typing for a new room changes. Saving without a change offers the same, and changes nothing.
-- **Links.** The room gets a new link. If it was set in the Staff Room, that's the link which typing it that way would have given. The old link opens with the old wording and starts afresh, as a forgotten room's does, even in a tab that has it open.
-- **Two rooms alike.** The new link may be that of another room in the list. The two then become one, in the reworded room's place, with the cards of whichever has any. If both have cards, some would be lost, so the wording is refused until one room is forgotten.
-- **Another tab.** New wording is refused if the room has meanwhile been reworded or forgotten in another tab.
-- **Phones.** All of this can be done at 360 by 640.
+**The heart of the game is proved.** That covers working a sum, giving an order, hints and dead ends, stocking a set room, which saved cards count, and how the list of rooms changes. Below, a file in brackets, as in [rebus.stet], means that the bullet's sentences before it are proved there for every input, provided that the code doesn't hang or panic. The two proofs in app.stet also rely on Stet's experimental model of pages.
+
+**A few rules are checked on every call,** and say so. A room that fails such a check is refused, or causes a panic before anything is changed. That good rooms pass is only tested.
+
+**Every other rule is only tested,** and so are these jobs, on which the proved rules depend.
+
+- **The page.** No proof says what it draws, or that a button hands the rules the right line, order, guess or room. Tests play the whole story and read back the screens and the printed pages. They try the blackboard in 24 windows, with lines of 1, 5 and 20 objects.
+- **The browser's storage.** The proofs are about the cards and the list as one tab holds them in memory. Writing them, reading them back, and joining the list with an earlier release's are tested, as is all that happens between tabs or in a crash. The list is compared with a plain model as several tabs act on it, and test/list_of_rooms.mjs opens eight links at once and kills a real Chromium.
+- **Links.** Tests show that a card or a room comes back from its link as it went in, and that the faults in typing are found. They also check how characters are counted.
+- **Stocking the story and the boxes.** The six rooms and 105 boxes are stocked, and compared with a pinned save and with pinned_boxes.txt. For the other boxes, a test shows that no three orders can use up every sum for a fourth, and its comment argues that stocking then finds one.
+- **That the solver returns.** It's compared with trying every sum, in every position of the six rooms and of four boxes.
+
+**Some things were only tried by hand.** Stocking the hardest words that a search found took 0.35 s, or 1.2 s with the processor slowed four times. The slowest hint in 386 large set rooms took about 50 ms, though a link made by hand with 20 overlapping objects could take a few seconds. The drawings were judged by eye. No test covers the animation, the sounds, that the print dialog opens, or how cards fall on sheets of paper.
+
+## The rules
 
 ### These must always hold
 
-- Any room that opens, from any link, can be finished without reusing an object. Valid words are refused only when no such room exists.
+- Every room that opens, from the story, a box or any link, can be finished without reusing an object. This is checked on every call, in room.stet.
+- Valid words are refused only when no room can be stocked for them [staff/stocking.stet, staff/typing.stet].
 - Every room that's set or opened is listed, once, until it's forgotten or reworded, whatever other tabs are opening, and however briefly it was open.
 - A room that's been forgotten or reworded comes back only if it's set, its link is opened or an order is given in it afterwards.
-- Setting, playing or forgetting one room never changes another's cards.
-- Rewording a room never changes its orders or its shelves, and never loses its cards.
-- A link that's been sent goes on opening, with the wording that it was sent with.
-- The story and every box keep their orders and shelves, and old saves and card links still work. An earlier release's list of rooms is kept, in its order.
+- Setting, playing or forgetting one room never changes another's cards, and no two rooms share a save [room.stet, staff/link.stet, save.stet].
+- Rewording a room never loses its cards [save.stet]. Nor does it change its orders, sums or shelves, which is checked on every call, in staff/link.stet.
+- A link that's been sent goes on opening, with the wording that it was sent with, even if its card has been taken back.
+- Old saves and links still work. So the story and every box keep their orders and shelves, and an earlier release's list of rooms is kept, in its order.
 
-## The rules, and what's proved
+### Playing
 
-Each rule here is proved for every input, provided that its code doesn't hang or panic. That the page uses the rules rightly is mostly only tested, as "Where the proofs stop" explains. A repeated letter counts each time.
+- The story has 22 orders in six rooms. Lost Property has as many more as you like, in numbered boxes that are the same for everyone. Each box has four orders, which is checked on every call. About one box in forty allows a sum of one object, such as box 33, which asks for ACT and has a CAT.
+- Subtraction removes exactly the named letters, and a repeated letter counts each time. It's refused just when one is missing [letters.stet].
+- A line is worked from left to right. It never owes a letter, even for a step, and never has an object twice. Adding an object, changing its sign (which moves it to the end) or taking it out is refused for no other reason, and a refusal changes nothing. The last object can always be taken out [rebus.stet].
+- A letter of the order is marked as found as many times as both the order and the remainder have it [play/marks.stet].
+- A line becomes a card just when its remainder has precisely the word's letters, in any arrangement. No card has a wrong sum, even one from a link or a save [card.stet].
+- A line gives the chosen order if that's waiting and the line spells it. Otherwise it gives the first waiting order that it spells, if any. The page gives no order in any other way [visit.stet, app.stet].
+- An order is accepted just when it's waiting and all its objects are still in the room. Matron takes those and no others, so no object serves two orders. Taking an order back removes its card and no other, not even another sum for the same order [visit.stet].
+- A hint is found whenever the room can be finished with the cards already made, and it still can be after following the hint [solver.stet]. **Hint** points out one object at a time.
+- A dead end is reported just when the cards leave no way to finish the room, and it names the first card after which that was so. If the room could be finished before the latest card, then taking that one back ends it [solver.stet]. Taking an order back is the only way out. A tab that missed a dead end isn't refused its next order, so there may be a second wrong turn, which is named next.
 
-| Rule | Where, in site/src |
-|-|-|
-| Subtraction removes exactly the named letters. It's refused if any is missing, and otherwise allowed. | letters.stet |
-| A line is worked from left to right. It never owes a letter, even for a step, and never has an object twice. Adding an object, changing its sign (which moves it to the end) or taking it out is refused for no other reason, and a refusal changes nothing. The last object can always be taken out. | rebus.stet |
-| A line becomes a card just when its remainder has precisely the word's letters, in any arrangement. No card has a wrong sum, even one from a link or a save. | card.stet |
-| A line that spells the chosen order gives that one, if it's waiting, even where another is its anagram. Otherwise it gives the first waiting order that it spells, if there is one. The page gives only an order that was picked in this way. | visit.stet, app.stet |
-| An order is accepted just when it's waiting to be given and all its objects are still in the room. Matron takes those and no others. No object is used for two of a room's orders. Taking a card back removes that card and no other, not even another sum for the same order. | visit.stet |
-| The solver finds a way to finish a room whenever there is one, and it keeps the cards that are already made. The room can still be finished after following a hint. | solver.stet |
-| A dead end is reported just when the cards that are made leave no way to finish the room, and it names the first card after which that was so. If the room could be finished before the latest card, then that's the one named, and taking it back ends the dead end. | solver.stet |
-| A letter of the order is marked as found as many times as both the order and the remainder have it. | play/marks.stet |
-| A room opens with its own saved cards and no others. One is left out only if it can't be read or breaks a rule. | visit.stet, save.stet |
-| The saved cards that count for a room never share an object or an order, and a box has at most four. The next box is the first that has fewer. That the album and the next box count every good card is only tested. | save.stet |
-| Saving a room records all its cards, and forgetting one removes them. Neither touches another room's. No two rooms share a save, and each link has its own. | save.stet, room.stet, staff/link.stet |
-| Taking an order back never makes a save for a room that has none, such as one that's been forgotten. | save.stet |
-| Taking in the rooms that have been opened lists each of them and no other, and changes no entry that was there. An opening counts once, so while it's on record it can't bring back a room that has gone. Forgetting a room takes it off the list. Rewording takes off the old link, and gives its place to the new. Neither changes any third room's entry. | roll.stet |
-| A room is forgotten only after a question has been answered yes. That it's the room which was asked about is only tested. | app.stet |
-| Moving a reworded room's cards to its new link loses none, and leaves none under the old link. If another room has the new link, its cards are kept too, so the move is refused just when both rooms have some. A refusal or an unchanged link changes no cards, and no third room's are ever touched. | save.stet |
-| Words are stocked just when each can have a sum of at most five objects, with no object shared and none that alone spells one of the words. The chosen sums keep to that, with as few objects in all as can be. A refusal names just the words that can't be stocked alone, or if there are none, the first that can't be stocked with those above it. | staff/stocking.stet |
-| Typing in which no fault was found gets a link just when it has a word and its words can be stocked. Finding the faults is only tested, and so is that the link opens with what was typed. | staff/typing.stet |
-| Once it's trimmed and in lower case, a friend's guess is right just when it's the card's word. Otherwise it's an anagram if it has precisely the letters that the sum leaves, and wrong if it hasn't. The jumbled clue has the word's letters, and doesn't spell it unless they're all alike. | cards/puzzle.stet |
+### Cards and saving
 
-Four more rules hold because they're checked on every call, and a room that fails is refused or causes a panic. That good rooms pass these checks is only tested.
-- Every room and box is stocked so that all its orders can be made without reusing an object. A room is made only if its answers can all be played (room.stet).
-- A room from any link has one to four orders of 3 to 8 letters, sums of at most five, the first of 10, 15 and 20 objects that's enough, and no object that alone spells an order. Its title and pleas fit their limits, though how characters are counted is only tested (staff/link.stet).
-- A reworded room has the same orders, sums and shelves. Saving would panic otherwise, before it changed anything (staff/link.stet).
-- Every box has four orders. Stocking would panic otherwise (lost_property.stet).
+- A card lasts only as long as its order. You can send its link, save it as an SVG picture, or print the album, which has every room's cards. The picture and the printed album leave out the answers. A link holds its card's or room's answers, encoded but not secret.
+- Once it's trimmed and in lower case, a friend's guess is right just when it's the card's word. Otherwise it's an anagram if it has precisely the letters that the sum leaves, and wrong if it hasn't. The jumbled clue has the word's letters, and doesn't spell it unless they're all alike [cards/puzzle.stet].
+- Cards are kept in the browser, and outlast a crash, though just after one the front page may open at a finished room. An unfinished line isn't saved. It goes on a reload or on leaving the room, and another tab's order can wipe it.
+- Saving a room records all its cards. It opens with those and no others, leaving one out only if it can't be read or breaks a rule. The cards that count for a room never share an object or an order [save.stet, visit.stet].
+- A box has at most four cards that count, and the next box is the first that has fewer [save.stet]. That the album and the next box count every good card is only tested.
+- Bad saves are set aside without a word. One that can't be read is passed over, though the browser keeps a copy. Checking every box would be slow, so cards that don't fit a box's stock go on counting until that box is opened, which deletes them.
 
-### Where the proofs stop
+### Setting a room
 
-- What the page draws is only tested, and so is that each button hands these rules the right line, order, guess or room. The two rules in app.stet also rely on Stet's experimental model of pages.
-- The rules on saving, forgetting and moving cards are about the save as the page holds it in memory. The code that applies them and writes to the browser (progress.stet) is only tested, and so is reading a card back. So it's tested, and not proved, that your cards are still there after a reload or a rewording.
-- The rules on the list of rooms are about its entries as one tab holds them in memory. Writing them to the browser, and so all that happens between tabs or in a crash, is only tested (listing.stet). So are the list's order, that no room shows twice, and joining it with an earlier release's list.
-- A crash can take a change to the list that was made a moment before it. It can also take a room whose tab was closed within about a tenth of a second, if the page hasn't been opened since.
-- A tab that missed another's order can play on past a dead end. Taking back the named card may then not be enough, and the next wrong turn is named.
-- A box's saved cards are checked against its own shelves and orders only when it's opened, since checking every box would be slow. So if a save is edited by hand to give a box another's cards, they count for the album and the next box until that box is opened, which removes them.
+- A room has one to four orders, each with an optional plea of up to 80 characters, and an optional title of up to 30. Once it's trimmed, an order is 3 to 8 letters from A to Z, in either case. Empty rows are skipped, and anagrams are allowed. Anything else, or a repeated word, is refused beside its field, and the typing is kept.
+- A character is what a reader would count as one, such as an accented letter or a family emoji. Piled-up accents may not take a text past 64 bytes for each character that it's allowed. The title and pleas show as plain text, just as typed, and the page supplies any that's empty or only spaces.
+- Each order gets a sum of at most five objects. No sum shares an object, or has one that alone spells an order, and together they have as few as can be. If there are no such sums, the page names every word that can't be stocked even alone, or else the first that can't be stocked with those above it [staff/stocking.stet]. It answers within three seconds.
+- Decoys make the objects up to the first of 10, 15 and 20 that's enough, and none of them spells an order either. There are 28 objects that only set rooms have.
+- A link carries the whole room, and the same typing always gives the same link. A room is known by its link, so another title or plea makes another room, with its own progress.
+- A link that can't be read, or whose room breaks the limits on its text, its sums' length or its objects, gets the spilled-tea page and saves nothing. The limits are checked on every call, in staff/link.stet.
+- A room that's just been set or reworded is on offer, in place of any other, until the typing for a new room changes. The setter sees its sums, and can copy the link, play it, or print a worksheet, which has the answers on a separate sheet.
+- A set room is played like any other, so any right sum counts. Finishing it leads to the Staff Room.
 
-## What's only tested
+### The list of rooms
 
-- That stocking succeeds, for the story's six rooms and for 105 boxes. For the other boxes, a test shows that no three orders can use up every sum for a fourth. That the stocking then finds one is argued in that test, and isn't proved.
-- That rooms keep their orders and stock, which saved progress relies on. Those 105 boxes are pinned in pinned_boxes.txt, and have every word and object among them. A save of the whole story is pinned too.
-- That the solver returns, and doesn't panic. It's compared with trying every sum, in every position of the six rooms and of four boxes.
-- That the link which the Staff Room makes can be read back, with the same words, title and pleas, and that the same typing gives the same one. One link is pinned with its shelves.
-- That rewording gives the link its new title and pleas, holds them to the limits for setting a room, and gives the link that setting would. That it's refused for a room that has gone in another tab. That the old link still opens as it did, and that the room keeps its place in the list and its cards theirs in the album.
-- That the list agrees with a plain model as several tabs set, open, play, forget and reword rooms. test/list_of_rooms.mjs also opens eight links at once in Chromium, closes tabs as soon as they show, and kills the browser.
-- What a row and Forget's question show, that a damaged link saves nothing, and what the worksheet has on it. The fullest one fits a sheet.
-- That a card survives being saved or put in a link, and that the album has those of every room.
-- That cards outlast a crash, which a test imitates by undoing the browser's ordinary writes, and that a save from an earlier release is carried over.
-- That the printed album and a saved picture leave out the answers. The album is read back under Chromium's print styles.
-- What the page draws and what its buttons do. Page tests play the whole story, read back the blackboard and the cards, and try several tabs, damaged saves and a phone's screen.
-- That the blackboard stays in sight and each shelf can be scrolled clear of it, in 24 windows from 360 by 500 to 1920 by 1080, with lines of 1, 5 and 20 objects.
-- That a card of up to 15 objects shows its whole sum, that the blackboard doesn't cover the shelf button that Tab reaches, and that the page's own links lead to real screens.
+- The Staff Room lists its rooms oldest first, though those that were opened together may be in any order. A row shows the title, the orders, how many are given, and each plea that was typed, whole and with its order. Forget's question shows the same.
+- Taking in the rooms that have been opened lists each of them and no other, and changes no entry that was there. An opening counts only once while it's on record [room_list/rules.stet].
+- A room is forgotten only after a question has been answered yes. It then loses its entry and its cards, and no other entry changes. Taking an order back never gives it a save again [app.stet, room_list/rules.stet, save.stet].
+- The old link of a forgotten or reworded room starts afresh. That's so in a tab that has it open, and on going Back to it.
+- A crash can take a change to the list that was made a moment before. It can also take a room whose tab was closed within about a tenth of a second, if the page hasn't been opened since. While the list is being saved, the browser asks before the tab is closed.
+- If the browser refuses IndexedDB, the page says that it can't save, and a forgotten or reworded room is back after a reload. If storage is all but full, the page says the same, and a rewording may be half saved.
 
-Speed was measured by hand. Stocking took at most 0.35 s in Chromium for the hardest words that a search found, and 1.2 s with the processor slowed four times. A hint took about 50 ms in the slowest of 386 large set rooms, but a link made by hand, with 20 objects chosen to overlap, could take a few seconds.
+### Rewording
 
-How the drawings look was judged by eye, and a worksheet printed from Chromium came to two sheets. No test covers the animation, how the sounds sound, that the print dialog opens, or how the cards fall on sheets of paper.
+- Any listed room can be reworded, even a friend's. Its title and pleas can be edited, within the limits for setting a room, and any that the page supplied shows as empty. **Cancel** or Escape leaves the room as it was, and so does saving without a change.
+- The room gets a new link. If it was set in the Staff Room, that's the link which typing it that way would have given. Its cards keep their place in the album.
+- The new link takes the old one's cards, and its entry in the list. If another room has that link already, the two become one, with the cards of whichever has any. If both have cards, the wording is refused and no card moves. No third room's cards or entry change [save.stet, room_list/rules.stet]. There's no warning before two rooms become one.
+- New wording is refused if the room has meanwhile been reworded or forgotten in another tab.
+
+### Small windows
+
+These sizes are of the part of the window that the page gets.
+
+- In any window of at least 360 by 500, the orders, the line, the message and the buttons stay in sight while you use the shelves, and each shelf can be scrolled clear of them. A line that's too long scrolls within the blackboard.
+- The blackboard never covers the shelf button that Tab reaches, and a card of up to 15 objects shows its whole sum.
+- At 360 by 640, a room can be reworded, and it opens with two whole shelves in sight. To leave space, a title scrolls after two lines, and a plea after five. A finished room shows its last card, which may cover the second shelf if it has too many objects for one row.
 
 ## The code
 
-In site/src, school.stet has the story, lost_property.stet stocks the boxes, progress.stet keeps the cards in the browser, and save.stet says which of them count. listing.stet keeps the list of set rooms, by the rules in roll.stet. play/ is a room's screen, with its state in game.stet. cards/ has the picture cards, staff/ has the Staff Room with its stocking, links and rewording, art/ has the drawings, and proofs/ has the solver's lemmas.
+The code is in site/src, and each file begins by saying what it's for.
 
-Cards are saved in the storage area `:unsent`. Earlier releases used `:local`, which stands in while there's no readable save in `:unsent`, and is never written. So one of those releases won't show the cards made since, and this one ignores what it saves from then on.
+| Where | What's there |
+|-|-|
+| letters, rebus, card, visit, solver | The rules of play, with the solver's lemmas in proofs/ |
+| room, school, lost_property | The kinds of room and their addresses, the story, and the boxes |
+| progress, save | The cards in the browser, and which of them count |
+| room_list/ | The list of rooms, which is used through room_list.stet, with its rules, its store and its view |
+| staff/ | The Staff Room, with its stocking, links and rewording |
+| play/, cards/, art/ | A room's screen, the picture cards, and the drawings |
+| testing/ | The steps, sample rooms and handwritten saves that the tests share |
 
-The list of set rooms is kept in `storage.records`, with a key for each opening. Those take a moment to save, during which the browser asks before the tab is closed, so an opening is first noted in `:local`. If the browser refuses IndexedDB, the page says that it can't save, and a room that's forgotten or reworded is back after a reload. An earlier release's list stays in `:unsent`, and heads the new one. Its rooms can be forgotten and reworded, but none is added, so that release would list a newer room only if it has been played.
+Cards are saved in the storage area `:unsent`. The first releases used `:local`, which stands in while there's no readable save in `:unsent`, and is never written. So those releases won't show newer cards, and this one ignores what they save from then on. The list is kept in `storage.records`, as room_list/store.stet explains. An earlier release's list stays in `:unsent` and heads it. No room is added to that one, so the earlier release would list a newer room only if it has been played.
 
-The page uses Stet's look, icons, tabs, dialogs and toasts, and extra/sortable for the letters that a friend rearranges. It leaves out these:
-- extra/sortable for the line, since reordering a line can't change its remainder, and could only get it refused.
-- extra/data_table for the list of set rooms, which has only links and buttons, with nothing to sort or filter.
-- Tooltips, since every object's name has to be in sight at once.
-- Shortcuts, since there are only three commands, and they're side by side.
+The page uses Stet's look, icons, tabs, dialogs and toasts, and extra/sortable for the letters that a friend rearranges. It leaves out these parts.
+
+- The line doesn't use extra/sortable, since reordering can't change its remainder, and could only get it refused.
+- The list of rooms doesn't use extra/data_table, since it has nothing to sort or filter.
+- There are no tooltips, since every object's name has to be in sight at once.
+- There are no shortcuts, since the only three commands are side by side.
