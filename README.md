@@ -27,14 +27,14 @@ The game has no server of its own, so `stet release` writes a site to site/dist 
     stet prove            # proves the claims
     stet test --scripts   # runs the tests, some of which need Chromium
 
-**The heart of the game is proved.** That covers working a sum, giving an order, hints and dead ends, stocking a set room, which saved cards count, and how the list of rooms changes. Below, a file in brackets, as in [rebus.stet], means that the bullet's sentences before it are proved there for every input, provided that the code doesn't hang or panic. The two proofs in app.stet also rely on Stet's experimental model of pages.
+**The heart of the game is proved.** That covers working a sum, giving an order, hints and dead ends, stocking a set room, which saved cards count, and how the list of rooms changes. Below, a file in brackets, as in [rebus.stet], means that the bullet's sentences before it are proved there for every input, provided that the code doesn't hang or panic. The proofs in app.stet also rely on Stet's experimental model of pages.
 
 **A few rules are checked on every call,** and say so. A room that fails such a check is refused, or causes a panic before anything is changed. That good rooms pass is only tested.
 
 **Every other rule is only tested,** and so are these jobs, on which the proved rules depend.
 
-- **The page.** No proof says what it draws, or that a button hands the rules the right line, order, guess or room. Tests play the whole story and read back the screens and the printed pages. They try the blackboard in 24 windows, with lines of 1, 5 and 20 objects.
-- **The browser's storage.** The proofs are about the cards and the list as one tab holds them in memory. Writing them, reading them back, and joining the list with an earlier release's are tested, as is all that happens between tabs or in a crash. The list is compared with a plain model as several tabs act on it, and test/list_of_rooms.mjs opens eight links at once and kills a real Chromium.
+- **The page.** No proof says what it draws, or that a button hands the rules the right line, order, guess or room. Tests play the whole story, follow the page's links, and read back the screens and the printed pages. They try the blackboard in 24 windows, with lines of 1, 5 and 20 objects.
+- **The browser's storage.** The proofs are about the cards and the list as one tab holds them in memory. Writing them, reading them back, and using an earlier release's list are only tested, as is all that happens between tabs or in a crash. The list is compared with a plain model as several tabs act on it, and test/list_of_rooms.mjs opens eight links at once and kills a real Chromium.
 - **Links.** Tests show that a card or a room comes back from its link as it went in, and that the faults in typing are found. They also check how characters are counted.
 - **Stocking the story and the boxes.** The six rooms and 105 boxes are stocked, and compared with a pinned save and with pinned_boxes.txt. For the other boxes, a test shows that no three orders can use up every sum for a fourth, and its comment argues that stocking then finds one.
 - **That the solver returns.** It's compared with trying every sum, in every position of the six rooms and of four boxes.
@@ -49,7 +49,7 @@ The game has no server of its own, so `stet release` writes a site to site/dist 
 - Valid words are refused only when no room can be stocked for them [staff/stocking.stet, staff/typing.stet].
 - Every room that's set or opened is listed, once, until it's forgotten or reworded, whatever other tabs are opening, and however briefly it was open.
 - A room that's been forgotten or reworded comes back only if it's set, its link is opened or an order is given in it afterwards.
-- Setting, playing or forgetting one room never changes another's cards, and no two rooms share a save [room.stet, staff/link.stet, save.stet].
+- No two rooms share a save, and saving or forgetting one leaves the others alone [room.stet, staff/link.stet, save.stet]. So setting, playing or forgetting a room never changes another's cards.
 - Rewording a room never loses its cards [save.stet]. Nor does it change its orders, sums or shelves, which is checked on every call, in staff/link.stet.
 - A link that's been sent goes on opening, with the wording that it was sent with, even if its card has been taken back.
 - Old saves and links still work. So the story and every box keep their orders and shelves, and an earlier release's list of rooms is kept, in its order.
@@ -82,8 +82,8 @@ The game has no server of its own, so `stet release` writes a site to site/dist 
 - Each order gets a sum of at most five objects. No sum shares an object, or has one that alone spells an order, and together they have as few as can be. If there are no such sums, the page names every word that can't be stocked even alone, or else the first that can't be stocked with those above it [staff/stocking.stet]. It answers within three seconds.
 - Decoys make the objects up to the first of 10, 15 and 20 that's enough, and none of them spells an order either. There are 28 objects that only set rooms have.
 - A link carries the whole room, and the same typing always gives the same link. A room is known by its link, so another title or plea makes another room, with its own progress.
-- A link that can't be read, or whose room breaks the limits on its text, its sums' length or its objects, gets the spilled-tea page and saves nothing. The limits are checked on every call, in staff/link.stet.
-- A room that's just been set or reworded is on offer, in place of any other, until the typing for a new room changes. The setter sees its sums, and can copy the link, play it, or print a worksheet, which has the answers on a separate sheet.
+- A link that can't be read, or whose room breaks the limits on its orders, its text, its objects or the length of a sum, gets the spilled-tea page and saves nothing. The limits are checked on every call, in staff/link.stet.
+- A room that's just been set or reworded is on offer, in place of any other, until the typing for a new room changes. The setter sees its sums, and can copy the link, play it, or print a worksheet, which fits one sheet and has the answers on a second.
 - A set room is played like any other, so any right sum counts. Finishing it leads to the Staff Room.
 
 ### The list of rooms
@@ -91,7 +91,7 @@ The game has no server of its own, so `stet release` writes a site to site/dist 
 - The Staff Room lists its rooms oldest first, though those that were opened together may be in any order. A row shows the title, the orders, how many are given, and each plea that was typed, whole and with its order. Forget's question shows the same.
 - Taking in the rooms that have been opened lists each of them and no other, and changes no entry that was there. An opening counts only once while it's on record [room_list/rules.stet].
 - A room is forgotten only after a question has been answered yes. It then loses its entry and its cards, and no other entry changes. Taking an order back never gives it a save again [app.stet, room_list/rules.stet, save.stet].
-- The old link of a forgotten or reworded room starts afresh. That's so in a tab that has it open, and on going Back to it.
+- The old link of a forgotten or reworded room starts afresh. That's so on going Back to it, and in a tab that has it open, where giving an order lists the room again.
 - A crash can take a change to the list that was made a moment before. It can also take a room whose tab was closed within about a tenth of a second, if the page hasn't been opened since. While the list is being saved, the browser asks before the tab is closed.
 - If the browser refuses IndexedDB, the page says that it can't save, and a forgotten or reworded room is back after a reload. If storage is all but full, the page says the same, and a rewording may be half saved.
 
